@@ -1,0 +1,20 @@
+# Notes
+
+## Open questions
+- **Where is the old Python module?** It didn't come with the spec, so legacy/reading_circles.py
+  is written from the spec's one sentence about it. Its ballot format, its ratings and what it does
+  with a circle that's too small are guesses. To use the real one, call it from src/old_module.py,
+  and set `max_rating` in src/month.stet to the top of its scale.
+- **Can the real module's result break the rules below?** If it counts a circle that's too small,
+  no lawful result may place as many. The command then stops with an error, and prints no circles.
+- **May someone whom the old result placed be left out?** The spec protects only the number placed.
+  So yes, when seats are short and that makes a better result. They count as having lost.
+- **May two circles read the same title?** Taken as no.
+
+## What must always hold
+1. No circle is smaller than the minimum or larger than the maximum.
+2. Nobody is given a book that they ruled out.
+3. Each member appears exactly once, in a circle or among those left out.
+4. The new result never places fewer members than the old one.
+5. No more books are picked than were asked for, and none is picked twice.
+6. Nobody is moved from the old result unless the community as a whole is better off.
