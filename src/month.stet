@@ -1,0 +1,24 @@
+// All that a month's circles are made from: the titles, the members' ratings and the limits.
+
+pub const max_rating = 3
+
+pub type Rating = Int where 0 <= it <= max_rating
+
+// A position in a month's titles.
+pub type Book = Size
+
+// There's a rating for each title, which is none if the member ruled that book out.
+pub data Member { name: Text, ratings: List<Rating?> }
+
+pub type Positive = Int where it >= 1, "must be at least 1"
+
+pub data Limits { max_books: Positive, min_size: Positive, max_size: Positive }
+  where min_size <= max_size
+
+// The members are in sign-up order.
+pub data Month { titles: List<Text>, members: List<Member>, limits: Limits }
+  where every member in members { member.ratings.size == titles.size }
+
+pub fn Member.would_read(self, book: Book) -> Bool {
+  book < @ratings.size and @ratings[book] is not none
+}

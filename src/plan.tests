@@ -1,0 +1,18 @@
+import ./samples { month_of, plan_of }
+
+fn is_allowed(seats: Str) -> Bool {
+  month = month_of(["300", "300", "300", "030", "030", "x30"], books: 2, sizes: (2, 3))
+  plan_of(seats).keeps_rules(month)
+}
+
+test "circles may be as small or as large as the limits, and anyone may be left out" {
+  expect is_allowed(each("AAABBB", "CC--BB", "AA----", "------"))
+}
+
+test "a circle can't be too small or too large" { expect not is_allowed(each("AAAB--", "AAAABB")) }
+test "a book that's ruled out can't be given" { expect not is_allowed("BBBAAA") }
+test "there can't be too many books" { expect not is_allowed("AABBCC") }
+test "a book has to be on the ballot" { expect not is_allowed("AAADDD") }
+test "there's a seat for each member" { expect not is_allowed(each("", "AAABB", "AAABBB-")) }
+
+expect plan_of("CA-C").placed() == 3

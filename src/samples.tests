@@ -1,0 +1,21 @@
+// Months and plans for the other tests.
+import ./month { Book, Limits, Member, Month, Positive, Rating }
+import ./plan { Plan }
+
+// A ballot such as "30x" has a rating for each title, or an x for one that's ruled out. The titles
+// are A, B, C and so on, and the members m0, m1, m2.
+pub fn month_of(ballots: [Str], books: Positive, sizes: (Positive, Positive)) -> Month {
+  Month {
+    titles: List.filled_by(ballots[0].size, book => "{Char(u8('A' + book))}"),
+    members: List.filled_by(ballots.size, reader => Member {
+      name: "m{reader}",
+      ratings: ballots[reader].bytes.map(mark => mark.to_digit(10).map(digit => Rating(digit))),
+    }),
+    limits: Limits { max_books: books, min_size: sizes.0, max_size: sizes.1 },
+  }
+}
+
+// "AB-" gives the first member A and the second B, and leaves the third out.
+pub fn plan_of(seats: Str) -> Plan {
+  Plan { seats: seats.bytes.map(seat => if seat == '-' { none } else { some(Book(seat - 'A')) }) }
+}
