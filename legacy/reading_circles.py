@@ -1,0 +1,51 @@
+"""The community's old way to make reading circles.
+
+This stands in for the original, which didn't come with the spec. See NOTES.md.
+"""
+import csv
+import io
+
+# A rating of None means that the member has ruled the book out.
+RATINGS = {"love": 3, "like": 2, "maybe": 1, "": 0, "no": None}
+
+
+class BallotError(ValueError):
+    pass
+
+
+def read_ballots(text):
+    """Returns the titles, and each member's name and ratings in sign-up order."""
+    rows = _rows(text)
+    if not rows:
+        raise BallotError("the file is empty")
+
+    line, (_, *titles) = rows[0]
+    if not titles:
+        raise BallotError(f"line {line}: expected a heading, and then titles with commas between")
+    if not all(titles):
+        raise BallotError(f"line {line}: a title is blank")
+    return titles, [_ballot(line, cells, titles) for line, cells in rows[1:]]
+
+
+def _rows(text):
+    """Returns the line number and the cells of each row that isn't blank."""
+    # Spreadsheets often begin the file with a byte-order mark.
+    lines = io.StringIO(text.removeprefix("\ufeff"), newline="")
+    reader = csv.reader(lines, skipinitialspace=True, strict=True)
+    try:
+        rows = [(reader.line_num, [cell.strip() for cell in row]) for row in reader]
+    except csv.Error as error:
+        raise BallotError(f"line {reader.line_num}: {error}") from error
+    return [(line, cells) for line, cells in rows if any(cells)]
+
+
+def _ballot(line, cells, titles):
+    name, *marks = cells
+    if not name:
+        raise BallotError(f"line {line}: the name is blank")
+    if len(marks) != len(titles):
+        raise BallotError(f"line {line}: expected {len(titles) + 1} cells, but found {len(cells)}")
+    for mark in marks:
+        if mark.lower() not in RATINGS:
+            raise BallotError(f'line {line}: "{mark}" should be love, like, maybe, no or blank')
+    return name, [RATINGS[mark.lower()] for mark in marks]
