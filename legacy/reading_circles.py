@@ -49,3 +49,25 @@ def _ballot(line, cells, titles):
         if mark.lower() not in RATINGS:
             raise BallotError(f'line {line}: "{mark}" should be love, like, maybe, no or blank')
     return name, [RATINGS[mark.lower()] for mark in marks]
+
+
+def pick_titles(title_count, ratings, count):
+    """Returns the positions of the titles whose ratings add up to the most, best first."""
+    votes = [sum(row[title] or 0 for row in ratings) for title in range(title_count)]
+    return sorted(range(title_count), key=lambda title: -votes[title])[:count]
+
+
+def fill_circles(picked, ratings, min_size, max_size):
+    """Returns a dictionary from each title's position to its readers' positions.
+
+    In sign-up order, each member joins their favorite of the circles that still have room. A circle
+    that ends up too small is called off.
+    """
+    circles = {title: [] for title in picked}
+    for member, row in enumerate(ratings):
+        choices = [
+            title for title in picked if row[title] is not None and len(circles[title]) < max_size
+        ]
+        if choices:
+            circles[max(choices, key=lambda title: row[title])].append(member)
+    return {title: readers for title, readers in circles.items() if len(readers) >= min_size}

@@ -4,8 +4,8 @@ pub const max_rating = 3
 
 pub type Rating = Int where 0 <= it <= max_rating
 
-// A position in a month's titles.
-pub type Book = Size
+pub type Book = Size    // A position in a month's titles.
+pub type Reader = Size  // A position in a month's members.
 
 // There's a rating for each title, which is none if the member ruled that book out.
 pub data Member { name: Text, ratings: List<Rating?> }

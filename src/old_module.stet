@@ -1,13 +1,16 @@
 // Calls the community's old Python module, which is in legacy/, and checks what it returns.
 // old_module.py answers the port.
 import unicode
-import ./month { Limits, Member, Month }
+import ./month { Book, Limits, Member, Month, Reader }
+import ./plan { Plan }
 
 pub data Ballots { titles: List<Text>, members: List<Member> }
 pub data BadBallots { message: Text }
+pub data BrokenRules {}
 
 pub port OldModule {
   read_ballots(text: Str) readonly -> Ballots fails BadBallots
+  pick_and_fill(month: Month) readonly -> List<(Reader, Book)>
 }
 
 pub fn read_month(text: Str, limits: Limits) -> Month {
@@ -33,4 +36,18 @@ fn first_repeat(names: [Text]) -> Text? {
   }
 
   none
+}
+
+// The result that the old module would have announced.
+pub fn old_plan(month: Month) -> Plan {
+  claim if succeeds { result.keeps_rules(month) }
+
+  var plan = Plan { seats: List.filled(month.members.size, none) }
+  for (reader, book) in OldModule.pick_and_fill(month) {
+    if reader >= plan.seats.size or plan.seats[reader] is not none { fail BrokenRules {} }
+    plan.seats[reader] = book
+  }
+
+  if not plan.keeps_rules(month) { fail BrokenRules {} }
+  plan
 }

@@ -1,4 +1,5 @@
-// These tests call the real Python.
+// These tests call the real Python, unless they set its answer.
+import ./samples { Draw, month_of, plan_of }
 
 const limits = Limits { max_books: 1, min_size: 1, max_size: 1 }
 
@@ -44,4 +45,36 @@ test "a damaged file is read or refused, and never crashes the Python" (at: u8, 
   var text = "member,\"A, B\",C\nAnn,love,no\nBo,,like\n"
   text.insert(Int(at) % text.size, extra)
   _ = complaint(text)
+}
+
+test "the old module picks the top vote-getters" {
+  month = month_of(["230", "320", "320", "xx3"], books: 2, sizes: (1, 3))
+  expect old_plan(month) == plan_of("BAA-")
+}
+
+test "the old module fills circles in sign-up order" {
+  month = month_of(["10", "10", "30", "3x"], books: 2, sizes: (1, 2))
+  expect old_plan(month) == plan_of("AAB-")
+}
+
+test "the old module calls off a circle that's too small" {
+  month = month_of(["31", "31", "31", "13"], books: 2, sizes: (2, 4))
+  expect old_plan(month) == plan_of("AAA-")
+}
+
+test "the old module's own result always passes the check" (draw: Draw) {
+  _ = old_plan(draw.month())
+}
+
+test "an old result that breaks a rule is refused" {
+  answers: List<List<(Reader, Book)>> = [
+    [(0, 0)],                  // too small
+    [(0, 0), (2, 0)],          // ruled out
+    [(0, 1), (0, 0), (1, 0)],  // in two circles
+    [(0, 0), (3, 0)],          // no such member
+    [(0, 2), (1, 2)],          // no such book
+  ]
+
+  OldModule.pick_and_fill.answer_next(answers[each(0..5)])
+  expect old_plan(month_of(["11", "11", "x1"], books: 2, sizes: (2, 3))) fails BrokenRules {}
 }

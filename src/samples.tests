@@ -1,4 +1,5 @@
 // Months and plans for the other tests.
+import random
 import ./month { Book, Limits, Member, Month, Positive, Rating }
 import ./plan { Plan }
 
@@ -18,4 +19,23 @@ pub fn month_of(ballots: [Str], books: Positive, sizes: (Positive, Positive)) ->
 // "AB-" gives the first member A and the second B, and leaves the third out.
 pub fn plan_of(seats: Str) -> Plan {
   Plan { seats: seats.bytes.map(seat => if seat == '-' { none } else { some(Book(seat - 'A')) }) }
+}
+
+// Stands for a month that's small enough to try every plan of.
+pub data Draw { seed: u64 }
+
+pub fn Draw.month(self) -> Month {
+  var rng = random.new(@seed)
+  marks = ["0123", "0123x", "03xx", "123xxxx", "1x"][rng.below(5)]
+  title_count = rng.between(1, 4)
+  var ballots = List<Text>()
+  for _ in 0..rng.between(1, 6) {
+    var ballot = ""
+    for _ in 0..title_count { ballot.push(marks[rng.below(marks.size)]) }
+    ballots.push(ballot)
+  }
+
+  min_size = rng.between(1, 3)
+  sizes = (min_size, min_size + rng.below(3))
+  month_of(ballots.map(ballot => ballot[..]), books: rng.between(1, 3), sizes: sizes)
 }
