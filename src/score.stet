@@ -1,0 +1,45 @@
+// How good a plan is, for one reader and for the whole community.
+import ./month { Month, Rating, Reader }
+import ./plan { Plan }
+
+pub type Change = gained | unchanged | lost
+
+// Compares a reader's ratings of their old and new books, where none is being left out.
+pub fn change_between(before: Rating?, after: Rating?) -> Change {
+  match (before, after) {
+    (none, some(_)) => :gained
+    (some(_), none) => :lost
+    (some(was), some(now)) if now > was => :gained
+    (some(was), some(now)) if now < was => :lost
+    else => :unchanged
+  }
+}
+
+// A reader's rating of the book that they're given, or none if they're left out.
+pub fn rating_in(plan: Plan, month: Month, reader: Reader) -> Rating? {
+  month.members[reader].ratings[try plan.seats[reader]]
+}
+
+pub data Score { placed: Size, total_rating: Int, gained: Size, lost: Size }
+
+pub fn Score.of(plan: Plan, month: Month, old_plan: Plan) -> Score {
+  claim result.placed == plan.placed()
+
+  var total_rating = 0, gained = 0, lost = 0
+  for reader in 0..month.members.size {
+    rating = rating_in(plan, month, reader)
+    if rating is some(points) { total_rating += points }
+    match change_between(rating_in(old_plan, month, reader), rating) {
+      :gained => gained += 1
+      :lost => lost += 1
+      :unchanged => {}
+    }
+  }
+
+  Score { placed: plan.placed(), total_rating, gained, lost }
+}
+
+// Placing more members matters most, then their total rating, and then having fewer lose.
+pub fn Score.beats(self, other: Score) -> Bool {
+  (@placed, @total_rating, -@lost) > (other.placed, other.total_rating, -other.lost)
+}
