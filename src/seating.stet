@@ -1,0 +1,84 @@
+// Divides the members among a given set of books, by minimum-cost flow.
+//
+// Each unit of flow is a member who is placed. It runs from the source to that member, on to a
+// circle whose book they haven't ruled out, and from there to the sink. So the largest flow places
+// the most members, and the costs make the cheapest such flow the one with the best Score.
+import graph
+import ./month { Book, Month, Rating, Reader, max_rating }
+import ./plan { Plan }
+import ./score { change_between, rating_in }
+
+// The members' nodes follow these two, and then come the circles'.
+const source = 0
+const sink = 1
+const first_member = 2
+
+// An edge from a member to a circle has the seat that it stands for.
+data Edge { from: Int, to: Int, capacity: Int, cost: Int = 0, seat: (Reader, Book)? = none }
+
+// Returns the best plan that has a circle for each of these books and for no other, or none if the
+// circles can't all reach the minimum size.
+pub fn seat_readers(month: Month, books: [Book], old_plan: Plan) -> Plan? {
+  if books.size > month.members.size / month.limits.min_size { return none }
+
+  edges = edges_for(month, books, old_plan)
+  node_count = first_member + month.members.size + books.size
+  network = graph.Network.from_edges(node_count, edges.map(edge => (edge.from, edge.to)))
+    else panic("every edge joins two of the nodes")
+  capacities = edges.map(edge => u32(edge.capacity))
+  costs = edges.map(edge => u32(edge.cost))
+  flow = network.min_cost_flow(source, sink, capacities, costs, month.members.size)
+
+  var plan = Plan { seats: List.filled(month.members.size, none) }
+  for index, edge in edges {
+    if flow.edge_flows[index] > 0 and edge.seat is some((reader, book)) {
+      plan.seats[reader] = book
+    }
+  }
+
+  if books.all(book => plan.circle_size(book) >= month.limits.min_size) { plan } else { none }
+}
+
+fn edges_for(month: Month, books: [Book], old_plan: Plan) -> List<Edge> {
+  prices = Prices.new(books.size)
+  first_circle = first_member + month.members.size
+  var edges = List<Edge>()
+  for reader, member in month.members {
+    from = first_member + reader
+    edges.push(Edge { from: source, to: from, capacity: 1 })
+    old_rating = rating_in(old_plan, month, reader)
+    for index, book in books {
+      rating = member.ratings[book] else continue
+      cost = prices.seat(rating, old_rating)
+      edges.push(Edge { from, to: first_circle + index, capacity: 1, cost, seat: (reader, book) })
+    }
+  }
+
+  needed = month.limits.min_size
+  spare = min(month.limits.max_size, month.members.size) - needed
+  for from in first_circle..first_circle + books.size {
+    edges.push(Edge { from, to: sink, capacity: needed })
+    edges.push(Edge { from, to: sink, capacity: spare, cost: prices.spare_seat })
+  }
+
+  edges
+}
+
+// A reader's loss costs 1, and a point of rating much more. A seat beyond a circle's minimum costs
+// most of all, so every circle reaches its minimum if there's any way to.
+data Prices { rating_point: Int, spare_seat: Int }
+
+// A flow is the cheapest if no cycle of moves improves it, and such a cycle need only enter each
+// circle once. So a price outweighs those below it if it's more than that many of them.
+fn Prices.new(circle_count: Size) -> Prices {
+  rating_point = circle_count + 1
+  dearest_seat = max_rating * rating_point + 1
+  Prices { rating_point, spare_seat: circle_count * dearest_seat + 1 }
+}
+
+// Someone who loses by being left out has no flow to charge for it. So the 1 is charged on every
+// seat that doesn't prevent a loss, which comes to the same among flows of one size.
+fn Prices.seat(self, rating: Rating, old_rating: Rating?) -> Int {
+  prevents_loss = old_rating is not none and change_between(old_rating, rating) != :lost
+  (max_rating - rating) * @rating_point + Int(not prevents_loss)
+}
