@@ -22,3 +22,5 @@ pub data Month { titles: List<Text>, members: List<Member>, limits: Limits }
 pub fn Member.would_read(self, book: Book) -> Bool {
   book < @ratings.size and @ratings[book] is not none
 }
+
+pub fn Month.books(self) -> List<Book> { List.filled_by(@titles.size, book => Book(book)) }

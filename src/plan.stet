@@ -10,7 +10,7 @@ pub fn Plan.circle_size(self, book: Book) -> Size { @seats.count(seat => seat ==
 
 // The books that somebody reads, in the order of the ballot.
 pub fn Plan.books(self, month: Month) -> List<Book> {
-  List.filled_by(month.titles.size, book => Book(book)).filter(book => @circle_size(book) > 0)
+  month.books().filter(book => @circle_size(book) > 0)
 }
 
 pub fn Plan.keeps_rules(self, month: Month) -> Bool {

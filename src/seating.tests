@@ -33,7 +33,7 @@ test "for every set of books, the flow finds the best seating that there is" (dr
   month = draw.month()
   old_plan = old_module.old_plan(month)
   best = model.best_merits(month, old_plan.seats)
-  all_books = List.filled_by(month.titles.size, book => Book(book))
+  all_books = month.books()
   for subset in 0..(1 << all_books.size) {
     books = all_books.filter(book => (subset >> book) % 2 == 1)
     if books.size > month.limits.max_books { continue }

@@ -1,0 +1,56 @@
+// Picks the books. It starts from the old result, and exchanges titles for as long as that helps.
+import ./month { Book, Month }
+import ./plan { Plan }
+import ./score { Score }
+import ./seating
+
+type Search { month: Month, old_plan: Plan, best: Plan, best_score: Score }
+  claim @best.keeps_rules(@month)
+  claim @best_score == Score.of(@best, @month, @old_plan)
+  claim @best == @old_plan or @best_score.beats(Score.of(@old_plan, @month, @old_plan))
+
+pub fn improve(month: Month, old_plan: Plan) -> Plan {
+  proved require old_plan.keeps_rules(month)
+  claim result.keeps_rules(month)
+  claim result.placed() >= old_plan.placed()
+  claim result == old_plan
+    or Score.of(result, month, old_plan).beats(Score.of(old_plan, month, old_plan))
+
+  old_score = Score.of(old_plan, month, old_plan)
+  var search = Search { month, old_plan, best: old_plan, best_score: old_score }
+  loop {
+    score_before = search.best_score
+    for incoming in none_or_one_of(month.books()) {
+      for books in exchanges(month, search.best.books(month), incoming) { search.try_books(books) }
+    }
+
+    if search.best_score == score_before { return search.best }
+  }
+}
+
+fn Search.try_books(edit self, books: [Book]) {
+  plan = seating.seat_readers(@month, books, @old_plan) else return
+  score = Score.of(plan, @month, @old_plan)
+  if not score.beats(@best_score) { return }
+  if not plan.keeps_rules(@month) { panic("the flow gave a plan that breaks the rules") }
+
+  @best = plan
+  @best_score = score
+}
+
+// The sets of books that come from bringing one title in and taking one out. Either half may be
+// skipped, so this also covers adding a title, dropping one, and only reassigning the readers.
+fn exchanges(month: Month, books: [Book], incoming: Book?) -> List<List<Book>> {
+  if incoming is some(book) and books.has(book) { return [] }
+
+  extended = if incoming is some(book) { books + [book] } else { copy books }
+  none_or_one_of(books)
+    .map(outgoing => extended.filter(book => book != outgoing))
+    .filter(exchanged => exchanged.size <= month.limits.max_books)
+}
+
+fn none_or_one_of(books: [Book]) -> List<Book?> {
+  var choices: List<Book?> = [none]
+  for book in books { choices.push(book) }
+  choices
+}

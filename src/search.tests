@@ -1,0 +1,47 @@
+import ./model
+import ./old_module
+import ./samples { Draw, month_of, plan_of }
+
+fn old_and_new(month: Month) -> (Plan, Plan) {
+  old_plan = old_module.old_plan(month)
+  (old_plan, improve(month, old_plan))
+}
+
+test "the majority's second choice is exchanged for a minority's first" {
+  month = month_of(["320", "320", "320", "320", "013", "013"], books: 2, sizes: (2, 4))
+  expect old_and_new(month) == (plan_of("AAAABB"), plan_of("AAAACC"))
+}
+
+test "a title is added when the old module called off every circle" {
+  month = month_of(["31", "x1"], books: 1, sizes: (2, 4))
+  expect old_and_new(month) == (plan_of("--"), plan_of("BB"))
+}
+
+test "a title is dropped when its readers would be happier elsewhere" {
+  month = month_of(["30", "30", "30", "30"], books: 2, sizes: (2, 4))
+  expect improve(month, plan_of("AABB")) == plan_of("AAAA")
+}
+
+test "nobody is left out to raise the others' ratings" {
+  month = month_of(["03", "03", "0x"], books: 1, sizes: (2, 3))
+  expect improve(month, plan_of("AAA")) == plan_of("AAA")
+}
+
+test "a tie moves nobody" {
+  month = month_of(["222", "222", "222", "222", "222"], books: 2, sizes: (2, 2))
+  expect improve(month, plan_of("-CBBC")) == plan_of("-CBBC")
+}
+
+test "the result keeps the rules, and no exchange or reseating would improve it" (draw: Draw) {
+  month = draw.month()
+  (old_plan, plan) = old_and_new(month)
+  books = model.books_if_allowed(month, plan.seats) else panic("the plan breaks a limit")
+  merit = model.merit(month, plan.seats, old_plan.seats)
+  expect plan == old_plan or merit > model.merit(month, old_plan.seats, old_plan.seats)
+
+  for others, best in model.best_merits(month, old_plan.seats) {
+    added = others.count(book => not books.has(book))
+    dropped = books.count(book => not others.has(book))
+    if added <= 1 and dropped <= 1 { expect merit >= best }
+  }
+}
