@@ -23,4 +23,10 @@ pub fn Member.would_read(self, book: Book) -> Bool {
   book < @ratings.size and @ratings[book] is not none
 }
 
+// Returns none if the member has ruled them all out.
+pub fn Member.favorite(self, books: [Book]) -> Book? {
+  book = try books.max_by(book => @ratings[book] else -1)
+  if @would_read(book) { book } else { none }
+}
+
 pub fn Month.books(self) -> List<Book> { List.filled_by(@titles.size, book => Book(book)) }

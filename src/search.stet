@@ -1,4 +1,5 @@
 // Picks the books. It starts from the old result, and exchanges titles for as long as that helps.
+import parallel
 import ./month { Book, Month }
 import ./plan { Plan }
 import ./score { Score }
@@ -21,15 +22,25 @@ pub fn improve(month: Month, old_plan: Plan) -> Plan {
   loop {
     score_before = search.best_score
     for incoming in none_or_one_of(month.books()) {
-      for books in exchanges(month, search.best.books(month), incoming) { search.try_books(books) }
+      choices = exchanges(month, search.best.books(month), incoming)
+      for found in parallel.map(choices, books => search.try_books(books)) {
+        if found is some(plan) { search.keep_if_better(plan) }
+      }
     }
 
     if search.best_score == score_before { return search.best }
   }
 }
 
-fn Search.try_books(edit self, books: [Book]) {
-  plan = seating.seat_readers(@month, books, @old_plan) else return
+// Seats the readers, unless these books wouldn't be an improvement even if everyone got their
+// favorite of them. That test is much quicker than a flow.
+fn Search.try_books(self, books: [Book]) -> Plan? {
+  favorites = Plan { seats: @month.members.map(member => member.favorite(books)) }
+  if not Score.of(favorites, @month, @old_plan).beats(@best_score) { return none }
+  seating.seat_readers(@month, books, @old_plan)
+}
+
+fn Search.keep_if_better(edit self, plan: Plan) {
   score = Score.of(plan, @month, @old_plan)
   if not score.beats(@best_score) { return }
   if not plan.keeps_rules(@month) { panic("the flow gave a plan that breaks the rules") }
