@@ -18,3 +18,16 @@
 4. The new result never places fewer members than the old one.
 5. No more books are picked than were asked for, and none is picked twice.
 6. Nobody is moved from the old result unless the community as a whole is better off.
+
+## Other rules
+- A reader gains if they're newly placed, or rate their new book above their old one, and loses in
+  the opposite cases. Another book with the same rating is neither.
+- A blank isn't a refusal, so a member may be given a book that they didn't vote for.
+- Sign-up order gives no right to a seat, but whoever the old result placed keeps theirs in a tie.
+- The same ballots and options always give the same result.
+- Circles are listed in the ballot's order, and members in sign-up order.
+- A repeated member or title is refused, even if its case differs. Marks may be in any case, and
+  blank rows are skipped.
+- A control character in a name or a title is printed as U+FFFD.
+- The old result has the titles whose ratings add up to the most. In sign-up order, each member
+  joins their favorite of those with room, and a circle that ends up too small is called off.
