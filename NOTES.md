@@ -23,7 +23,7 @@
 - A reader gains if they're newly placed, or rate their new book above their old one, and loses in
   the opposite cases. Another book with the same rating is neither.
 - A blank isn't a refusal, so a member may be given a book that they didn't vote for.
-- Sign-up order gives no right to a seat, but whoever the old result placed keeps theirs in a tie.
+- Sign-up order gives no right to a seat. When seats are short, they go to the keenest readers.
 - The same ballots and options always give the same result.
 - Circles are listed in the ballot's order, and members in sign-up order.
 - A repeated member or title is refused, even if its case differs. Marks may be in any case, and
