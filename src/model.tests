@@ -50,6 +50,13 @@ pub fn books_if_allowed(month: Month, seats: [Book?]) -> List<Book>? {
   if books.size <= month.limits.max_books { books } else { none }
 }
 
+// Every set of books, in ascending order, that isn't too large.
+pub fn book_sets(month: Month) -> List<List<Book>> {
+  var sets: List<List<Book>> = [[]]
+  for book in 0..month.titles.size { sets += sets.map(books => books + [Book(book)]) }
+  sets.filter(books => books.size <= month.limits.max_books)
+}
+
 fn every_seating(month: Month) -> List<List<Book?>> {
   var seatings: List<List<Book?>> = [[]]
   for member in month.members {

@@ -21,21 +21,55 @@ pub fn plan_of(seats: Str) -> Plan {
   Plan { seats: seats.bytes.map(seat => if seat == '-' { none } else { some(Book(seat - 'A')) }) }
 }
 
-// Stands for a month that's small enough to try every plan of.
+// A month whose titles are t0, t1, t2, with a row of ratings for each member.
+pub fn numbered_month(
+  rows: [List<Rating?>],
+  books: Positive,
+  sizes: (Positive, Positive),
+) -> Month {
+  Month {
+    titles: List.filled_by(rows[0].size, book => "t{book}"),
+    members: List.filled_by(rows.size, reader => Member {
+      name: "m{reader}",
+      ratings: rows[reader],
+    }),
+    limits: Limits { max_books: books, min_size: sizes.0, max_size: sizes.1 },
+  }
+}
+
+// Stands for a month that's drawn at random.
 pub data Draw { seed: u64 }
 
+// A month that's small enough to try every plan of.
 pub fn Draw.month(self) -> Month {
   var rng = random.new(@seed)
   marks = ["0123", "0123x", "03xx", "123xxxx", "1x"][rng.below(5)]
   title_count = rng.between(1, 4)
   var ballots = List<Text>()
-  for _ in 0..rng.between(1, 6) {
-    var ballot = ""
-    for _ in 0..title_count { ballot.push(marks[rng.below(marks.size)]) }
-    ballots.push(ballot)
-  }
+  for _ in 0..rng.between(1, 6) { ballots.push(ballot_of(edit rng, marks, title_count)) }
 
   min_size = rng.between(1, 3)
   sizes = (min_size, min_size + rng.below(3))
   month_of(ballots.map(ballot => ballot[..]), books: rng.between(1, 3), sizes: sizes)
+}
+
+// A month of a given size. Some have many ties, and in some most books are ruled out.
+pub fn Draw.club(
+  self,
+  members: Size,
+  titles: Size,
+  books: Positive,
+  sizes: (Positive, Positive),
+) -> Month {
+  var rng = random.new(@seed)
+  marks = ["0123", "000123xx", "0123xxxx", "03xxxx", "0112xxxxxxxxxxxx"][rng.below(5)]
+  var ballots = List<Text>()
+  for _ in 0..members { ballots.push(ballot_of(edit rng, marks, titles)) }
+  month_of(ballots.map(ballot => ballot[..]), books, sizes)
+}
+
+fn ballot_of(edit rng: random.Rng, marks: Str, title_count: Int) -> Text {
+  var ballot = ""
+  for _ in 0..title_count { ballot.push(marks[rng.below(marks.size)]) }
+  ballot
 }

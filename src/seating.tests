@@ -1,6 +1,7 @@
+import ./chairs
 import ./model
 import ./old_module
-import ./samples { Draw, month_of, plan_of }
+import ./samples { Draw, month_of, numbered_month, plan_of }
 
 test "a reader gives up a favorite to make room for someone with no other choice" {
   month = month_of(["30", "0x"], books: 2, sizes: (1, 1))
@@ -33,13 +34,71 @@ test "for every set of books, the flow finds the best seating that there is" (dr
   month = draw.month()
   old_plan = old_module.old_plan(month)
   best = model.best_merits(month, old_plan.seats)
-  all_books = month.books()
-  for subset in 0..(1 << all_books.size) {
-    books = all_books.filter(book => (subset >> book) % 2 == 1)
-    if books.size > month.limits.max_books { continue }
-
+  for books in model.book_sets(month) {
     found = seat_readers(month, books, old_plan)
     expect found.map(plan => model.merit(month, plan.seats, old_plan.seats)) == best.get(books)
     if found is some(plan) { expect model.books_if_allowed(month, plan.seats) == books }
   }
+}
+
+type CircleCount = Int where 4 <= it <= 16
+type SmallSize = Int where 1 <= it <= 4
+
+test "with many circles, the flow still finds the best seating" (
+  draw: Draw,
+  circles: CircleCount,
+  min_size: SmallSize,
+  room: SmallSize,
+) {
+  // Seats are short in some of these months, and readers in others.
+  sizes = (min_size, min_size + room - 1)
+  month = draw.club(members: 40, titles: circles + 2, books: circles, sizes: sizes)
+  old_plan = old_module.old_plan(month)
+  books = month.books()[..circles]
+
+  found = seat_readers(month, books, old_plan)
+  expect found.map(plan => model.merit(month, plan.seats, old_plan.seats))
+    == chairs.best_merit(month, books, old_plan.seats)
+  if found is some(plan) { expect model.books_if_allowed(month, plan.seats) == books }
+}
+
+// Drawn months seldom need a move that runs through every circle, which is what the prices have to
+// allow for. The next two tests build such moves.
+
+// A ballot that rules out all but a book and the next one, around a ring.
+fn two_choices(title_count: Int, book: Int, rating: Rating, next_rating: Rating) -> List<Rating?> {
+  var ratings: List<Rating?> = List.filled(title_count, none)
+  ratings[(book + 1) % title_count] = next_rating
+  ratings[book] = rating
+  ratings
+}
+
+test "a circle reaches its minimum, however many readers have to give up a favorite" {
+  circles = each(2..=60)
+  var rows = List.filled_by(circles - 1, book => two_choices(circles, book, max_rating, 0))
+  rows.push(List.filled_by(circles, book => if book == 0 { some(Rating(0)) } else { none }))
+  month = numbered_month(rows, books: circles, sizes: (1, 2))
+
+  // Only the last circle is empty, and it takes everyone's move to fill it.
+  old_plan = Plan { seats: List.filled_by(circles, reader => some(Book(reader % (circles - 1)))) }
+  moved = Plan { seats: List.filled_by(circles, reader => some(Book((reader + 1) % circles))) }
+  expect seat_readers(month, month.books(), old_plan) == moved
+}
+
+test "one more point of rating outweighs any number of losses, but an equal total doesn't" {
+  winners = each(1..=15)
+  extra_points = each(Rating(0), 1)
+
+  // If everyone moves on to the next book, each winner gains as much as the losers lose for them.
+  var ratings: List<(Rating, Rating)> = [(0, extra_points)]
+  ratings.grow_by(winners, (0, max_rating))
+  ratings.grow_by(winners * max_rating, (1, 0))
+
+  circles = ratings.size
+  rows = List.filled_by(circles, at => two_choices(circles, at, ratings[at].0, ratings[at].1))
+  month = numbered_month(rows, books: circles, sizes: (1, 1))
+  old_plan = Plan { seats: List.filled_by(circles, reader => some(Book(reader))) }
+  moved = Plan { seats: List.filled_by(circles, reader => some(Book((reader + 1) % circles))) }
+  expect seat_readers(month, month.books(), old_plan)
+    == if extra_points > 0 { moved } else { old_plan }
 }
