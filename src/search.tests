@@ -1,3 +1,4 @@
+import ./chairs
 import ./model
 import ./old_module
 import ./samples { Draw, month_of, plan_of }
@@ -22,6 +23,11 @@ test "a title is dropped when its readers would be happier elsewhere" {
   expect improve(month, plan_of("AABB")) == plan_of("AAAA")
 }
 
+test "a title that was no help is tried again after a later one has come in" {
+  month = month_of(["3x1x", "x130", "xxx2", "030x"], books: 2, sizes: (1, 2))
+  expect improve(month, plan_of("CC-B")) == plan_of("ADDA")
+}
+
 test "nobody is left out to raise the others' ratings" {
   month = month_of(["03", "03", "0x"], books: 1, sizes: (2, 3))
   expect improve(month, plan_of("AAA")) == plan_of("AAA")
@@ -44,4 +50,37 @@ test "the result keeps the rules, and no exchange or reseating would improve it"
     dropped = books.count(book => not others.has(book))
     if added <= 1 and dropped <= 1 { expect merit >= best }
   }
+}
+
+// Asks the chairs model about every set of books that's at most one title in and one out away.
+fn expect_no_single_change_helps(month: Month) {
+  (old_plan, plan) = old_and_new(month)
+  books = model.books_if_allowed(month, plan.seats) else panic("the plan breaks a limit")
+  merit = model.merit(month, plan.seats, old_plan.seats)
+  expect plan == old_plan or merit > model.merit(month, old_plan.seats, old_plan.seats)
+
+  var kept = List.filled_by(books.size, at => books[..at] + books[at + 1..])
+  kept.push(books)
+  for some_books in kept {
+    var nearby: List<List<Book>> = [some_books]
+    for title in 0..month.titles.size {
+      if not books.has(title) { nearby.push(some_books + [Book(title)]) }
+    }
+
+    for others in nearby.filter(set => set.size <= month.limits.max_books) {
+      if chairs.best_merit(month, others, old_plan.seats) is some(best) { expect merit >= best }
+    }
+  }
+}
+
+test "no single change would improve a club of 40" (draw: Draw) {
+  expect_no_single_change_helps(draw.club(members: 40, titles: 14, books: 6, sizes: (5, 8)))
+}
+
+test "no single change would help when seats are short" (draw: Draw) {
+  expect_no_single_change_helps(draw.club(members: 30, titles: 14, books: 6, sizes: (2, 3)))
+}
+
+test "no single change would help when there are too few members for every book" (draw: Draw) {
+  expect_no_single_change_helps(draw.club(members: 20, titles: 12, books: 8, sizes: (4, 6)))
 }
