@@ -1,6 +1,9 @@
 // How good a plan is, for one reader and for the whole community.
 import ./month { Month, Rating, Reader }
 import ./plan { Plan }
+import ./welfare {
+  is_readable, placed_is_readers_placed, rating_total, readers_placed, readers_preferring, worth,
+}
 
 pub type Change = gained | unchanged | lost
 
@@ -17,16 +20,33 @@ pub fn change_between(before: Rating?, after: Rating?) -> Change {
 
 // A reader's rating of the book that they're given, or none if they're left out.
 pub fn rating_in(plan: Plan, month: Month, reader: Reader) -> Rating? {
+  claim (result else -1) == worth(plan, month, reader)
+
   month.members[reader].ratings[try plan.seats[reader]]
 }
 
 pub data Score { placed: Size, total_rating: Int, gained: Size, lost: Size }
 
+// What each part of a score has to be.
+pub spec fn describes(score: Score, plan: Plan, month: Month, old_plan: Plan) -> Bool {
+  score.placed == readers_placed(plan, month)
+    and score.total_rating == rating_total(plan, month)
+    and score.gained == readers_preferring(plan, old_plan, month)
+    and score.lost == readers_preferring(old_plan, plan, month)
+}
+
 pub fn Score.of(plan: Plan, month: Month, old_plan: Plan) -> Score {
   claim result.placed == plan.placed()
+  claim if is_readable(plan, month) { describes(result, plan, month, old_plan) }
 
   var total_rating = 0, gained = 0, lost = 0
   for reader in 0..month.members.size {
+    invariant total_rating == range_list(0, reader).sum(done => max(worth(plan, month, done), 0))
+    invariant gained == range_list(0, reader)
+      .count(done => worth(plan, month, done) > worth(old_plan, month, done))
+    invariant lost == range_list(0, reader)
+      .count(done => worth(old_plan, month, done) > worth(plan, month, done))
+
     rating = rating_in(plan, month, reader)
     if rating is some(points) { total_rating += points }
     match change_between(rating_in(old_plan, month, reader), rating) {
@@ -36,6 +56,7 @@ pub fn Score.of(plan: Plan, month: Month, old_plan: Plan) -> Score {
     }
   }
 
+  proof placed_is_readers_placed(plan, month)
   Score { placed: plan.placed(), total_rating, gained, lost }
 }
 

@@ -2,24 +2,37 @@
 import parallel
 import ./month { Book, Month }
 import ./plan { Plan }
-import ./score { Score }
+import ./score { Score, describes }
 import ./seating
+import ./welfare {
+  is_better_off, lawful_is_readable, placed_is_readers_placed, readers_preferring, somebody_gains,
+}
 
 type Search { month: Month, old_plan: Plan, best: Plan, best_score: Score }
   claim @best.keeps_rules(@month)
-  claim @best_score == Score.of(@best, @month, @old_plan)
-  claim @best == @old_plan or @best_score.beats(Score.of(@old_plan, @month, @old_plan))
+  claim describes(@best_score, @best, @month, @old_plan)
+  claim @best == @old_plan or is_better_off(@best, @old_plan, @month)
 
 pub fn improve(month: Month, old_plan: Plan) -> Plan {
   proved require old_plan.keeps_rules(month)
   claim result.keeps_rules(month)
   claim result.placed() >= old_plan.placed()
-  claim result == old_plan
-    or Score.of(result, month, old_plan).beats(Score.of(old_plan, month, old_plan))
 
+  // Nobody is moved unless the community is better off. That's judged from the ballots alone, so a
+  // slip in `Score.of` or `beats` would show.
+  claim result == old_plan or is_better_off(result, old_plan, month)
+
+  // Nobody is made to lose unless somebody gains.
+  claim if readers_preferring(old_plan, result, month) > 0 {
+    readers_preferring(result, old_plan, month) > 0
+  }
+
+  proof lawful_is_readable(old_plan, month)
   old_score = Score.of(old_plan, month, old_plan)
   var search = Search { month, old_plan, best: old_plan, best_score: old_score }
   loop {
+    invariant search.month == month and search.old_plan == old_plan
+
     score_before = search.best_score
     for incoming in none_or_one_of(month.books()) {
       choices = exchanges(month, search.best.books(month), incoming)
@@ -28,6 +41,10 @@ pub fn improve(month: Month, old_plan: Plan) -> Plan {
       }
     }
 
+    proof lawful_is_readable(search.best, month)
+    proof placed_is_readers_placed(search.best, month)
+    proof placed_is_readers_placed(old_plan, month)
+    proof somebody_gains(search.best, old_plan, month)
     if search.best_score == score_before { return search.best }
   }
 }
@@ -45,6 +62,7 @@ fn Search.keep_if_better(edit self, plan: Plan) {
   if not score.beats(@best_score) { return }
   if not plan.keeps_rules(@month) { panic("the flow gave a plan that breaks the rules") }
 
+  proof lawful_is_readable(plan, @month)
   @best = plan
   @best_score = score
 }

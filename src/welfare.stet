@@ -1,0 +1,73 @@
+// What it means for readers to be better off, in the terms that the claims use. Nothing here is
+// built, and it calls none of the code that it judges.
+import ./month { Month }
+import ./plan { Plan }
+
+// What a reader's seat is worth to them: their rating of the book, or -1 if they have none to read.
+pub spec fn worth(plan: Plan, month: Month, reader: Int) -> Int {
+  if plan.seats.get(reader) is some(some(book))
+      and month.members.get(reader) is some(member)
+      and member.ratings.get(book) is some(some(rating)) {
+    rating
+  } else {
+    -1
+  }
+}
+
+// There's a seat for each member, and none is for a book that they ruled out.
+pub spec fn is_readable(plan: Plan, month: Month) -> Bool {
+  plan.seats.size == month.members.size
+    and every reader, seat in plan.seats { seat is none or worth(plan, month, reader) >= 0 }
+}
+
+pub spec fn readers_placed(plan: Plan, month: Month) -> Int {
+  range_list(0, month.members.size).count(reader => worth(plan, month, reader) >= 0)
+}
+
+pub spec fn rating_total(plan: Plan, month: Month) -> Int {
+  range_list(0, month.members.size).sum(reader => max(worth(plan, month, reader), 0))
+}
+
+// How many readers would rather have `plan` than `other`.
+pub spec fn readers_preferring(plan: Plan, other: Plan, month: Month) -> Int {
+  claim result >= 0
+  claim if plan == other { result == 0 }
+
+  range_list(0, month.members.size)
+    .count(reader => worth(plan, month, reader) > worth(other, month, reader))
+}
+
+// The community is better off if more members are placed, or as many with a higher total rating.
+pub spec fn is_better_off(plan: Plan, other: Plan, month: Month) -> Bool {
+  readers_placed(plan, month) > readers_placed(other, month)
+    or (readers_placed(plan, month) == readers_placed(other, month)
+      and rating_total(plan, month) > rating_total(other, month))
+}
+
+// Of two plans that are as good as each other, the one with fewer losing ranks higher.
+pub spec fn ranks_above(plan: Plan, other: Plan, month: Month, old_plan: Plan) -> Bool {
+  is_better_off(plan, other, month)
+    or (not is_better_off(other, plan, month)
+      and readers_preferring(old_plan, plan, month) < readers_preferring(old_plan, other, month))
+}
+
+pub proof fn placed_is_readers_placed(plan: Plan, month: Month) {
+  claim if is_readable(plan, month) {
+    plan.seats.count(seat => seat is not none) == readers_placed(plan, month)
+  }
+
+  if is_readable(plan, month) {
+    prove every n in 0..=plan.seats.size {
+      plan.seats[..n].count(seat => seat is not none)
+        == range_list(0, n).count(reader => worth(plan, month, reader) >= 0)
+    }
+  }
+}
+
+pub proof fn lawful_is_readable(plan: Plan, month: Month) {
+  claim if plan.keeps_rules(month) { is_readable(plan, month) }
+}
+
+pub proof fn somebody_gains(plan: Plan, other: Plan, month: Month) {
+  claim if is_better_off(plan, other, month) { readers_preferring(plan, other, month) > 0 }
+}
