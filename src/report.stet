@@ -4,11 +4,19 @@ import ./month { Month, Reader }
 import ./plan { Plan }
 import ./roster { Roster }
 import ./score { Score }
+import ./welfare {
+  is_better_off, is_readable, lawful_is_readable, rating_total, readers_placed, readers_preferring,
+}
 
 pub fn text(plan: Plan, month: Month, old_plan: Plan) -> Text {
   proved require plan.keeps_rules(month)
   proved require plan.placed() >= old_plan.placed()
+  proved require old_plan.keeps_rules(month)
+  proved require plan == old_plan or is_better_off(plan, old_plan, month)
+  claim result.bytes.ends_with(true_comparison(plan, month, old_plan))
 
+  proof lawful_is_readable(plan, month)
+  proof lawful_is_readable(old_plan, month)
   roster = Roster.of(plan, month)
   var sections = roster.circles.map(circle => {
     listing("Reading {month.titles[circle.book]}", circle.readers, month)
@@ -30,7 +38,20 @@ fn listing(heading: Str, readers: [Reader], month: Month) -> Text {
   lines
 }
 
+// The last lines of the report, with each figure worked out from the ballots.
+pub spec fn true_comparison(plan: Plan, month: Month, old_plan: Plan) -> [u8] {
+  "Against the old result\n".bytes
+    + "  Members placed: {readers_placed(plan, month)} of {month.members.size}".bytes
+    + " (was {readers_placed(old_plan, month)})\n".bytes
+    + "  Total rating: {rating_total(plan, month)} (was {rating_total(old_plan, month)})\n".bytes
+    + "  Readers who gained: {readers_preferring(plan, old_plan, month)}\n".bytes
+    + "  Readers who lost: {readers_preferring(old_plan, plan, month)}\n".bytes
+}
+
 fn comparison(plan: Plan, month: Month, old_plan: Plan) -> Text {
+  proved require is_readable(plan, month) and is_readable(old_plan, month)
+  claim result.bytes == true_comparison(plan, month, old_plan)
+
   before = Score.of(old_plan, month, old_plan)
   after = Score.of(plan, month, old_plan)
 

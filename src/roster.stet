@@ -29,6 +29,13 @@ pub fn Roster.of(plan: Plan, month: Month) -> Roster {
 
   claim result.left_out.size == month.members.size - plan.placed()
 
+  // The lists are the plan's, which is what the gains and losses are counted from.
+  claim every circle in result.circles {
+    every reader in circle.readers { plan.seats[reader] == circle.book }
+  }
+
+  claim every reader in result.left_out { plan.seats[reader] is none }
+
   // There aren't too many books, and none is picked twice.
   claim result.circles.size <= month.limits.max_books
   claim every i in 1..result.circles.size { result.circles[i - 1].book < result.circles[i].book }
