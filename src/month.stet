@@ -25,6 +25,13 @@ pub fn Member.would_read(self, book: Book) -> Bool {
 
 // Returns none if the member has ruled them all out.
 pub fn Member.favorite(self, books: [Book]) -> Book? {
+  claim if result is some(book) { @would_read(book) }
+  claim every other in books {
+    if @would_read(other) {
+      result is some(book) and (@ratings[book] else -1) >= (@ratings[other] else -1)
+    }
+  }
+
   book = try books.max_by(book => @ratings[book] else -1)
   if @would_read(book) { book } else { none }
 }

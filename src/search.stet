@@ -5,13 +5,23 @@ import ./plan { Plan }
 import ./score { Score, describes }
 import ./seating
 import ./welfare {
-  is_better_off, lawful_is_readable, placed_is_readers_placed, readers_preferring, somebody_gains,
+  is_readable, no_gain_no_higher_rank, ranks_above, reads_only, worth, is_better_off,
+  lawful_is_readable, placed_is_readers_placed, readers_preferring, somebody_gains,
 }
 
 type Search { month: Month, old_plan: Plan, best: Plan, best_score: Score }
   claim @best.keeps_rules(@month)
   claim describes(@best_score, @best, @month, @old_plan)
   claim @best == @old_plan or is_better_off(@best, @old_plan, @month)
+
+// The flow has no seating for these books that ranks above `plan`.
+pub spec fn flow_cannot_beat(plan: Plan, books: [Book], month: Month, old_plan: Plan) -> Bool {
+  if seating.seat_readers(month, books, old_plan) is some(rival) {
+    not ranks_above(rival, plan, month, old_plan)
+  } else {
+    true
+  }
+}
 
 pub fn improve(month: Month, old_plan: Plan) -> Plan {
   proved require old_plan.keeps_rules(month)
@@ -52,9 +62,37 @@ pub fn improve(month: Month, old_plan: Plan) -> Plan {
 // Seats the readers, unless these books wouldn't be an improvement even if everyone got their
 // favorite of them. That test is much quicker than a flow.
 fn Search.try_books(self, books: [Book]) -> Plan? {
-  favorites = Plan { seats: @month.members.map(member => member.favorite(books)) }
-  if not Score.of(favorites, @month, @old_plan).beats(@best_score) { return none }
+  claim if result is some(plan) {
+    is_readable(plan, @month) and seating.seat_readers(@month, books, @old_plan) == result
+  } else {
+    flow_cannot_beat(@best, books, @month, @old_plan)
+  }
+
+  favorites = favorites_of(@month, books)
+  if not Score.of(favorites, @month, @old_plan).beats(@best_score) {
+    prove not ranks_above(favorites, @best, @month, @old_plan)
+    proof if seating.seat_readers(@month, books, @old_plan) is some(plan) {
+      no_gain_no_higher_rank(plan, favorites, @month, @old_plan)
+    }
+
+    return none
+  }
+
   seating.seat_readers(@month, books, @old_plan)
+}
+
+// Gives everyone their favorite of these books, whatever size that makes the circles.
+fn favorites_of(month: Month, books: [Book]) -> Plan {
+  claim is_readable(result, month)
+  claim every plan: Plan {
+    if is_readable(plan, month) and reads_only(plan, books) {
+      every reader in 0..month.members.size {
+        worth(plan, month, reader) <= worth(result, month, reader)
+      }
+    }
+  }
+
+  Plan { seats: month.members.map(member => member.favorite(books)) }
 }
 
 fn Search.keep_if_better(edit self, plan: Plan) {

@@ -7,6 +7,7 @@ import graph
 import ./month { Book, Month, Rating, Reader, max_rating }
 import ./plan { Plan }
 import ./score { change_between, rating_in }
+import ./welfare { is_readable, reads_only }
 
 // The members' nodes follow these two, and then come the circles'.
 const source = 0
@@ -19,6 +20,9 @@ data Edge { from: Int, to: Int, capacity: Int, cost: Int = 0, seat: (Reader, Boo
 // Returns the best plan that has a circle for each of these books and for no other, or none if the
 // circles can't all reach the minimum size.
 pub fn seat_readers(month: Month, books: [Book], old_plan: Plan) -> Plan? {
+  // Whatever the flow does, nobody gets a book that they ruled out, or one that isn't among these.
+  claim if result is some(plan) { is_readable(plan, month) and reads_only(plan, books) }
+
   if books.size > month.members.size / month.limits.min_size { return none }
 
   edges = edges_for(month, books, old_plan)
@@ -31,6 +35,8 @@ pub fn seat_readers(month: Month, books: [Book], old_plan: Plan) -> Plan? {
 
   var plan = Plan { seats: List.filled(month.members.size, none) }
   for index, edge in edges {
+    invariant is_readable(plan, month) and reads_only(plan, books)
+
     if flow.edge_flows[index] > 0 and edge.seat is some((reader, book)) {
       plan.seats[reader] = book
     }
@@ -39,7 +45,17 @@ pub fn seat_readers(month: Month, books: [Book], old_plan: Plan) -> Plan? {
   if books.all(book => plan.circle_size(book) >= month.limits.min_size) { plan } else { none }
 }
 
+spec fn is_offered(edge: Edge, month: Month, books: [Book]) -> Bool {
+  if edge.seat is some((reader, book)) {
+    reader < month.members.size and books.has(book) and month.members[reader].would_read(book)
+  } else {
+    true
+  }
+}
+
 fn edges_for(month: Month, books: [Book], old_plan: Plan) -> List<Edge> {
+  claim every edge in result { is_offered(edge, month, books) }
+
   prices = Prices.new(books.size)
   first_circle = first_member + month.members.size
   var edges = List<Edge>()

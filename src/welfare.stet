@@ -1,6 +1,6 @@
 // What it means for readers to be better off, in the terms that the claims use. Nothing here is
 // built, and it calls none of the code that it judges.
-import ./month { Month }
+import ./month { Book, Month }
 import ./plan { Plan }
 
 // What a reader's seat is worth to them: their rating of the book, or -1 if they have none to read.
@@ -18,6 +18,12 @@ pub spec fn worth(plan: Plan, month: Month, reader: Int) -> Int {
 pub spec fn is_readable(plan: Plan, month: Month) -> Bool {
   plan.seats.size == month.members.size
     and every reader, seat in plan.seats { seat is none or worth(plan, month, reader) >= 0 }
+}
+
+pub spec fn reads_only(plan: Plan, books: [Book]) -> Bool {
+  every seat in plan.seats {
+    if seat is some(book) { books.has(book) } else { true }
+  }
 }
 
 pub spec fn readers_placed(plan: Plan, month: Month) -> Int {
@@ -70,4 +76,12 @@ pub proof fn lawful_is_readable(plan: Plan, month: Month) {
 
 pub proof fn somebody_gains(plan: Plan, other: Plan, month: Month) {
   claim if is_better_off(plan, other, month) { readers_preferring(plan, other, month) > 0 }
+}
+
+pub proof fn no_gain_no_higher_rank(plan: Plan, other: Plan, month: Month, old_plan: Plan) {
+  require every reader in 0..month.members.size {
+    worth(plan, month, reader) <= worth(other, month, reader)
+  }
+
+  claim not ranks_above(plan, other, month, old_plan)
 }
