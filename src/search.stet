@@ -23,6 +23,34 @@ pub spec fn flow_cannot_beat(plan: Plan, books: [Book], month: Month, old_plan: 
   }
 }
 
+// The flow can't beat `plan` once `incoming` has joined its books, whichever book makes way for it.
+// Either may be none.
+pub spec fn no_exchange_helps(plan: Plan, incoming: Book?, month: Month, old_plan: Plan) -> Bool {
+  every outgoing: Book? {
+    every books: List<Book> {
+      if is_exchange(books, plan.books(month), incoming, outgoing, month) {
+        flow_cannot_beat(plan, books, month, old_plan)
+      } else {
+        true
+      }
+    }
+  }
+}
+
+pub spec fn is_exchange(
+  after: [Book],
+  before: [Book],
+  incoming: Book?,
+  outgoing: Book?,
+  month: Month,
+) -> Bool {
+  extended = if incoming is some(book) { before + [book] } else { before }
+  not (incoming is some(book) and before.has(book))
+    and not (outgoing is some(book) and not before.has(book))
+    and after == extended.filter(book => book != outgoing)
+    and after.size <= month.limits.max_books
+}
+
 pub fn improve(month: Month, old_plan: Plan) -> Plan {
   proved require old_plan.keeps_rules(month)
   claim result.keeps_rules(month)
@@ -37,6 +65,10 @@ pub fn improve(month: Month, old_plan: Plan) -> Plan {
     readers_preferring(result, old_plan, month) > 0
   }
 
+  // It only stops when reseating, or adding, dropping or exchanging a title, wouldn't help.
+  claim no_exchange_helps(result, none, month, old_plan)
+  claim every title in 0..month.titles.size { no_exchange_helps(result, title, month, old_plan) }
+
   proof lawful_is_readable(old_plan, month)
   old_score = Score.of(old_plan, month, old_plan)
   var search = Search { month, old_plan, best: old_plan, best_score: old_score }
@@ -44,18 +76,43 @@ pub fn improve(month: Month, old_plan: Plan) -> Plan {
     invariant search.month == month and search.old_plan == old_plan
 
     score_before = search.best_score
-    for incoming in none_or_one_of(month.books()) {
-      choices = exchanges(month, search.best.books(month), incoming)
-      for found in parallel.map(choices, books => search.try_books(books)) {
-        if found is some(plan) { search.keep_if_better(plan) }
+    spec plan_before = search.best
+    candidates = none_or_one_of(month.books())
+    for at, incoming in candidates {
+      invariant search.month == month and search.old_plan == old_plan
+      invariant search.best == plan_before or ranks_above(search.best, plan_before, month, old_plan)
+      invariant if search.best == plan_before {
+        every tried in candidates[..at] { no_exchange_helps(plan_before, tried, month, old_plan) }
       }
+
+      search.try_exchanges(incoming)
     }
 
+    prove every title in 0..month.titles.size { candidates[title + 1] == title }
+    prove candidates[0] is none
     proof lawful_is_readable(search.best, month)
     proof placed_is_readers_placed(search.best, month)
     proof placed_is_readers_placed(old_plan, month)
     proof somebody_gains(search.best, old_plan, month)
     if search.best_score == score_before { return search.best }
+  }
+}
+
+fn Search.try_exchanges(edit self, incoming: Book?) {
+  claim @month == old @month and @old_plan == old @old_plan
+  claim @best == old @best or ranks_above(@best, old @best, @month, @old_plan)
+  claim if @best == old @best { no_exchange_helps(@best, incoming, @month, @old_plan) }
+
+  choices = exchanges(@month, @best.books(@month), incoming)
+  findings = parallel.map(choices, books => @try_books(books))
+  for at, found in findings {
+    invariant @month == old @month and @old_plan == old @old_plan
+    invariant @best == old @best or ranks_above(@best, old @best, @month, @old_plan)
+    invariant if @best == old @best {
+      every books in choices[..at] { flow_cannot_beat(@best, books, @month, @old_plan) }
+    }
+
+    if found is some(plan) { @keep_if_better(plan) }
   }
 }
 
@@ -96,11 +153,13 @@ fn favorites_of(month: Month, books: [Book]) -> Plan {
 }
 
 fn Search.keep_if_better(edit self, plan: Plan) {
+  proved require is_readable(plan, @month)
+  claim @best == if ranks_above(plan, old @best, @month, @old_plan) { plan } else { old @best }
+
   score = Score.of(plan, @month, @old_plan)
   if not score.beats(@best_score) { return }
   if not plan.keeps_rules(@month) { panic("the flow gave a plan that breaks the rules") }
 
-  proof lawful_is_readable(plan, @month)
   @best = plan
   @best_score = score
 }
@@ -108,6 +167,12 @@ fn Search.keep_if_better(edit self, plan: Plan) {
 // The sets of books that come from bringing one title in and taking one out. Either half may be
 // skipped, so this also covers adding a title, dropping one, and only reassigning the readers.
 fn exchanges(month: Month, books: [Book], incoming: Book?) -> List<List<Book>> {
+  claim every outgoing: Book? {
+    every after: List<Book> {
+      if is_exchange(after, books, incoming, outgoing, month) { result.has(after) }
+    }
+  }
+
   if incoming is some(book) and books.has(book) { return [] }
 
   extended = if incoming is some(book) { books + [book] } else { copy books }
@@ -117,6 +182,9 @@ fn exchanges(month: Month, books: [Book], incoming: Book?) -> List<List<Book>> {
 }
 
 fn none_or_one_of(books: [Book]) -> List<Book?> {
+  claim result.size == books.size + 1 and result[0] is none
+  claim every at, book in books { result[at + 1] == book }
+
   var choices: List<Book?> = [none]
   for book in books { choices.push(book) }
   choices
