@@ -87,6 +87,13 @@ data Prices { rating_point: Int, spare_seat: Int }
 // A flow is the cheapest if no cycle of moves improves it, and such a cycle need only enter each
 // circle once. So a price outweighs those below it if it's more than that many of them.
 fn Prices.new(circle_count: Size) -> Prices {
+  claim result.rating_point > circle_count
+  claim every rating: Rating {
+    every old_rating: Rating? {
+      result.spare_seat > circle_count * result.seat(rating, old_rating)
+    }
+  }
+
   rating_point = circle_count + 1
   dearest_seat = max_rating * rating_point + 1
   Prices { rating_point, spare_seat: circle_count * dearest_seat + 1 }
@@ -95,6 +102,8 @@ fn Prices.new(circle_count: Size) -> Prices {
 // Someone who loses by being left out has no flow to charge for it. So the 1 is charged on every
 // seat that doesn't prevent a loss, which comes to the same among flows of one size.
 fn Prices.seat(self, rating: Rating, old_rating: Rating?) -> Int {
+  claim 0 <= result - (max_rating - rating) * @rating_point <= 1
+
   prevents_loss = old_rating is not none and change_between(old_rating, rating) != :lost
   (max_rating - rating) * @rating_point + Int(not prevents_loss)
 }
