@@ -22,6 +22,11 @@ Options is cli.Cli {
 }
 
 fn run(options: Options) -> Text {
+  // The report compares with the old module's result, and with no other plan.
+  claim before report.text(_, reported, baseline) {
+    any old_module.old_plan(asked) returned answer { asked == reported and answer == baseline }
+  }
+
   limits = Limits {
     max_books: options.books,
     min_size: options.min_size,

@@ -57,7 +57,8 @@ pub fn book_sets(month: Month) -> List<List<Book>> {
   sets.filter(books => books.size <= month.limits.max_books)
 }
 
-fn every_seating(month: Month) -> List<List<Book?>> {
+// Every way to give each member a book that they haven't ruled out, or none.
+pub fn every_seating(month: Month) -> List<List<Book?>> {
   var seatings: List<List<Book?>> = [[]]
   for member in month.members {
     var choices: List<Book?> = [none]

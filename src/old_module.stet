@@ -42,8 +42,21 @@ fn first_repeat(names: [Text]) -> Text? {
 pub fn old_plan(month: Month) -> Plan {
   claim if succeeds { result.keeps_rules(month) }
 
+  // It's exactly what the module answered, so the new result isn't measured against less.
+  claim if succeeds {
+    any OldModule.pick_and_fill(asked) returned answer {
+      asked == month
+        and result.placed() == answer.size
+        and every pair in answer { result.seats.get(pair.0) == some(some(pair.1)) }
+    }
+  }
+
   var plan = Plan { seats: List.filled(month.members.size, none) }
-  for (reader, book) in OldModule.pick_and_fill(month) {
+  pairs = OldModule.pick_and_fill(month)
+  for at, (reader, book) in pairs {
+    invariant plan.placed() == at
+    invariant every pair in pairs[..at] { plan.seats.get(pair.0) == some(some(pair.1)) }
+
     if reader >= plan.seats.size or plan.seats[reader] is not none { fail BrokenRules {} }
     plan.seats[reader] = book
   }

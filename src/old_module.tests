@@ -73,8 +73,9 @@ test "an old result that breaks a rule is refused" {
     [(0, 1), (0, 0), (1, 0)],  // in two circles
     [(0, 0), (3, 0)],          // no such member
     [(0, 2), (1, 2)],          // no such book
+    [(0, 0), (1, 0), (1, 0)],  // twice in one circle
   ]
 
-  OldModule.pick_and_fill.answer_next(answers[each(0..5)])
+  OldModule.pick_and_fill.answer_next(answers[each(0..answers.size)])
   expect old_plan(month_of(["11", "11", "x1"], books: 2, sizes: (2, 3))) fails BrokenRules {}
 }

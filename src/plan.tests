@@ -1,4 +1,5 @@
-import ./samples { month_of, plan_of }
+import ./model
+import ./samples { Draw, month_of, plan_of }
 
 fn is_allowed(seats: Str) -> Bool {
   month = month_of(["300", "300", "300", "030", "030", "x30"], books: 2, sizes: (2, 3))
@@ -16,3 +17,12 @@ test "a book has to be on the ballot" { expect not is_allowed("AAADDD") }
 test "there's a seat for each member" { expect not is_allowed(each("", "AAABB", "AAABBB-")) }
 
 expect plan_of("CA-C").placed() == 3
+
+// The claims only say that the check lets nothing bad through. One that refused too much would stop
+// the command on good ballots.
+test "a plan is refused only if it breaks a limit" (draw: Draw) {
+  month = draw.month()
+  for seats in model.every_seating(month) {
+    expect Plan { seats }.keeps_rules(month) == (model.books_if_allowed(month, seats) is not none)
+  }
+}
