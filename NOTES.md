@@ -26,8 +26,8 @@
 - Sign-up order gives no right to a seat. When seats are short, they go to the keenest readers.
 - The same ballots and options always give the same result.
 - Circles are listed in the ballot's order, and members in sign-up order.
-- A repeated member or title is refused, even if its case differs. Marks may be in any case, and
-  blank rows are skipped.
+- A repeated member or title is refused, even if its case differs, or it has one control character
+  in place of another. Marks may be in any case, and blank rows are skipped.
 - A control character in a name or a title is printed as U+FFFD.
 - The old result has the titles whose ratings add up to the most. In sign-up order, each member
   joins their favorite of those with room, and a circle that ends up too small is called off.

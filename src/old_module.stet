@@ -1,5 +1,6 @@
 // Calls the community's old Python module, which is in legacy/, and checks what it returns.
 // old_module.py answers the port.
+import printf
 import unicode
 import ./month { Book, Limits, Member, Month, Reader }
 import ./plan { Plan }
@@ -32,7 +33,9 @@ pub fn read_month(text: Str, limits: Limits) -> Month {
 fn first_repeat(names: [Text]) -> Text? {
   var seen = Set<Text>()
   for name in names {
-    if not seen.add(unicode.name_key(name)) { return name }
+    // The report prints every control character alike, so those can't tell two names apart.
+    key = printf.replace_control_chars(unicode.name_key(name))
+    if not seen.add(key) { return name }
   }
 
   none

@@ -41,6 +41,12 @@ test "a repeated title or member is refused, however it's typed" {
   expect complaint("member,A\nzoe\u{308},no\nZoë,love") == "\"Zoë\" has more than one ballot"
 }
 
+test "two titles or members that would be printed alike are refused" {
+  expect complaint("member,A\nAnn\tLee,no\n\"Ann\nLee\",no")
+    == "\"Ann\nLee\" has more than one ballot"
+  expect complaint("member,Emma\u{200e},Emma\u{200f}") == "\"Emma\u{200f}\" is on the ballot twice"
+}
+
 test "a damaged file is read or refused, and never crashes the Python" (at: u8, extra: Text) {
   var text = "member,\"A, B\",C\nAnn,love,no\nBo,,like\n"
   text.insert(Int(at) % text.size, extra)
