@@ -4,6 +4,8 @@ import os
 import random
 import subprocess
 import sys
+from itertools import product
+from operator import add, sub
 from pathlib import Path
 
 sys.dont_write_bytecode = True
@@ -29,6 +31,50 @@ def make_ballots():
     return "".join(",".join(row) + "\n" for row in rows)
 
 
+def merit(row, book, old_worth):
+    """One member's share of the members placed, the total rating and those who didn't lose."""
+    worth = LEFT_OUT if book is None else row[book]
+    return int(book is not None), max(worth, 0), int(worth >= old_worth)
+
+
+def can_reseat_for_better(ratings, seats, old_worths, min_size, max_size):
+    """Whether any other seating for the same books is better.
+
+    If one is, so is some cycle of moves. This looks for such a cycle, and compares merits as
+    tuples, so it needs none of the flow's prices.
+    """
+    books = sorted(set(seats) - {None})
+    places = [*books, None]  # None is where those who are left out sit.
+    nothing = (0, 0, 0)
+    gains = {}
+
+    def offer(start, end, gain):
+        gains[start, end] = max(gain, gains.get((start, end), gain))
+
+    for row, seat, old_worth in zip(ratings, seats, old_worths):
+        now = merit(row, seat, old_worth)
+        for place in places:
+            if place is None or row[place] is not None:
+                offer(seat, place, tuple(map(sub, merit(row, place, old_worth), now)))
+
+    # A chain of moves may end where there's room, and start where a reader can be spared.
+    for place in places:
+        if place is None or seats.count(place) < max_size:
+            offer(place, "slack", nothing)
+        if place is None or seats.count(place) > min_size:
+            offer("slack", place, nothing)
+
+    nodes = [*places, "slack"]
+    for via, start, end in product(nodes, repeat=3):
+        if (start, via) in gains and (via, end) in gains:
+            offer(start, end, tuple(map(add, gains[start, via], gains[via, end])))
+    return any(gains.get((node, node), nothing) > nothing for node in nodes)
+
+
+def use_one_core():
+    os.sched_setaffinity(0, [min(os.sched_getaffinity(0))])
+
+
 def check(path, books, min_size, max_size):
     titles, ballots = reading_circles.read_ballots(path.read_text())
     names, ratings = zip(*ballots)
@@ -37,10 +83,14 @@ def check(path, books, min_size, max_size):
     old = {names[reader]: ratings[reader][book] for book in circles for reader in circles[book]}
 
     options = [f"--books={books}", f"--min={min_size}", f"--max={max_size}"]
-    output = subprocess.check_output([os.environ["PROGRAM"], path, *options], text=True)
+    command = [os.environ["PROGRAM"], path, *options]
+    output = subprocess.check_output(command, text=True)
+    if hasattr(os, "sched_setaffinity"):
+        assert subprocess.check_output(command, text=True, preexec_fn=use_one_core) == output
+
     *sections, comparison = output.split("\n\n")
 
-    listed, chosen, new = [], [], {}
+    listed, chosen, new, seats = [], [], {}, {}
     for section in sections:
         heading, *readers = section.split("\n  ")
         listed += readers
@@ -50,11 +100,21 @@ def check(path, books, min_size, max_size):
             chosen.append(book)
             assert min_size <= len(readers) <= max_size, heading
             new |= {name: ratings[names.index(name)][book] for name in readers}
+            seats |= {name: book for name in readers}
 
     assert None not in new.values()
     assert sorted(listed) == sorted(names)
     assert len(set(chosen)) == len(chosen) <= books
     assert (len(new), sum(new.values())) > (len(old), sum(old.values()))
+
+    old_worths = [old.get(name, LEFT_OUT) for name in names]
+    new_seats = [seats.get(name) for name in names]
+    assert not can_reseat_for_better(ratings, new_seats, old_worths, min_size, max_size)
+
+    # The old result can be bettered with its own books, which shows that the search above works.
+    old_books = {reader: book for book in circles for reader in circles[book]}
+    old_seats = [old_books.get(reader) for reader in range(len(names))]
+    assert can_reseat_for_better(ratings, old_seats, old_worths, min_size, max_size)
 
     changes = [new.get(name, LEFT_OUT) - old.get(name, LEFT_OUT) for name in names]
     assert comparison.splitlines() == [
