@@ -39,6 +39,15 @@ fn run(options: Options) -> Text {
 }
 
 fn main() -> u8 {
+  // What's written is the whole of a report, and success means that it was written.
+  claim before io.write_stdout(output) {
+    any report.text(_, _, _) returned made { output == made.bytes }
+  }
+
+  claim if result == 0 {
+    after report.text(_, _, _) returned _ { io.write_stdout returned _ }
+  }
+
   options = cli.read<Options>("circles") catch e { return cli.report(e) }
   text = run(options) catch failure {
     return match failure {

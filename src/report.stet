@@ -28,10 +28,17 @@ pub fn text(plan: Plan, month: Month, old_plan: Plan) -> Text {
   sections.join("\n")
 }
 
+spec fn line_count(bytes: [u8]) -> Int { bytes.count(byte => byte == '\n') }
+
 fn listing(heading: Str, readers: [Reader], month: Month) -> Text {
+  // Whatever is in the names, there's one line for the heading and one for each reader.
+  claim line_count(result.bytes) == 1 + readers.size
+
   // Members type their own names, which mustn't be able to add a line or control the terminal.
   var lines = "{printf.replace_control_chars(heading)} ({readers.size})\n"
-  for reader in readers {
+  for at, reader in readers {
+    invariant line_count(lines.bytes) == 1 + at
+
     lines.add("  {printf.replace_control_chars(month.members[reader].name)}\n")
   }
 

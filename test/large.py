@@ -12,20 +12,18 @@ sys.dont_write_bytecode = True
 sys.path.insert(0, str(Path(__file__).resolve().parent.parent / "legacy"))
 import reading_circles
 
-MEMBER_COUNT = 300
-TITLE_COUNT = 50
 LEFT_OUT = -1  # Being left out is worse than any rating.
 
 
-def make_ballots():
+def make_ballots(member_count, title_count):
     """Each member has a favorite genre, and over half of them share one."""
     rng = random.Random(1)
     marks = ["love", "like", "maybe", "", "no"]
-    rows = [["member"] + [f"Title {title}" for title in range(TITLE_COUNT)]]
-    for member in range(MEMBER_COUNT):
+    rows = [["member"] + [f"Title {title}" for title in range(title_count)]]
+    for member in range(member_count):
         [genre] = rng.choices(range(5), [12, 4, 2, 1, 1])
         row = [f"Member {member}"]
-        for title in range(TITLE_COUNT):
+        for title in range(title_count):
             row += rng.choices(marks, [2, 4, 3, 2, 1] if title % 5 == genre else [1, 3, 9, 30, 80])
         rows.append(row)
     return "".join(",".join(row) + "\n" for row in rows)
@@ -127,7 +125,11 @@ def check(path, books, min_size, max_size):
 
 
 ballot_file = Path("ballots.csv")
-ballot_file.write_text(make_ballots())
+ballot_file.write_text(make_ballots(300, 50))
 check(ballot_file, books=35, min_size=5, max_size=10)  # There are seats to spare.
 check(ballot_file, books=12, min_size=5, max_size=10)  # Seats are short.
 check(ballot_file, books=9, min_size=40, max_size=45)  # The minimum is hard to reach.
+
+# These circles are huge, and the report is more than a pipe holds.
+ballot_file.write_text(make_ballots(6000, 5))
+check(ballot_file, books=3, min_size=500, max_size=1500)
