@@ -58,7 +58,6 @@ pub fn old_plan(month: Month) -> Plan {
   pairs = OldModule.pick_and_fill(month)
   for at, (reader, book) in pairs {
     invariant plan.placed() == at
-    invariant every pair in pairs[..at] { plan.seats.get(pair.0) == some(some(pair.1)) }
 
     if reader >= plan.seats.size or plan.seats[reader] is not none { fail BrokenRules {} }
     plan.seats[reader] = book

@@ -4,9 +4,7 @@ import ./month { Month, Reader }
 import ./plan { Plan }
 import ./roster { Roster }
 import ./score { Score }
-import ./welfare {
-  is_better_off, is_readable, lawful_is_readable, rating_total, readers_placed, readers_preferring,
-}
+import ./welfare { is_better_off, is_readable, rating_total, readers_placed, readers_preferring }
 
 pub fn text(plan: Plan, month: Month, old_plan: Plan) -> Text {
   proved require plan.keeps_rules(month)
@@ -15,8 +13,6 @@ pub fn text(plan: Plan, month: Month, old_plan: Plan) -> Text {
   proved require plan == old_plan or is_better_off(plan, old_plan, month)
   claim result.bytes.ends_with(true_comparison(plan, month, old_plan))
 
-  proof lawful_is_readable(plan, month)
-  proof lawful_is_readable(old_plan, month)
   roster = Roster.of(plan, month)
   var sections = roster.circles.map(circle => {
     listing("Reading {month.titles[circle.book]}", circle.readers, month)

@@ -73,13 +73,12 @@ pub fn improve(month: Month, old_plan: Plan) -> Plan {
   old_score = Score.of(old_plan, month, old_plan)
   var search = Search { month, old_plan, best: old_plan, best_score: old_score }
   loop {
-    invariant search.month == month and search.old_plan == old_plan
-
     score_before = search.best_score
     spec plan_before = search.best
     candidates = none_or_one_of(month.books())
     for at, incoming in candidates {
-      invariant search.month == month and search.old_plan == old_plan
+      // The rank only rises, so a pass that ends on the same score has tried everything on one
+      // plan.
       invariant search.best == plan_before or ranks_above(search.best, plan_before, month, old_plan)
       invariant if search.best == plan_before {
         every tried in candidates[..at] { no_exchange_helps(plan_before, tried, month, old_plan) }
@@ -88,11 +87,9 @@ pub fn improve(month: Month, old_plan: Plan) -> Plan {
       search.try_exchanges(incoming)
     }
 
-    prove every title in 0..month.titles.size { candidates[title + 1] == title }
     prove candidates[0] is none
     proof lawful_is_readable(search.best, month)
     proof placed_is_readers_placed(search.best, month)
-    proof placed_is_readers_placed(old_plan, month)
     proof somebody_gains(search.best, old_plan, month)
     if search.best_score == score_before { return search.best }
   }
@@ -106,7 +103,6 @@ fn Search.try_exchanges(edit self, incoming: Book?) {
   choices = exchanges(@month, @best.books(@month), incoming)
   findings = parallel.map(choices, books => @try_books(books))
   for at, found in findings {
-    invariant @month == old @month and @old_plan == old @old_plan
     invariant @best == old @best or ranks_above(@best, old @best, @month, @old_plan)
     invariant if @best == old @best {
       every books in choices[..at] { flow_cannot_beat(@best, books, @month, @old_plan) }
@@ -127,7 +123,6 @@ fn Search.try_books(self, books: [Book]) -> Plan? {
 
   favorites = favorites_of(@month, books)
   if not Score.of(favorites, @month, @old_plan).beats(@best_score) {
-    prove not ranks_above(favorites, @best, @month, @old_plan)
     proof if seating.seat_readers(@month, books, @old_plan) is some(plan) {
       no_gain_no_higher_rank(plan, favorites, @month, @old_plan)
     }

@@ -35,8 +35,6 @@ pub fn seat_readers(month: Month, books: [Book], old_plan: Plan) -> Plan? {
 
   var plan = Plan { seats: List.filled(month.members.size, none) }
   for index, edge in edges {
-    invariant is_readable(plan, month) and reads_only(plan, books)
-
     if flow.edge_flows[index] > 0 and edge.seat is some((reader, book)) {
       plan.seats[reader] = book
     }

@@ -61,13 +61,6 @@ pub proof fn placed_is_readers_placed(plan: Plan, month: Month) {
   claim if is_readable(plan, month) {
     plan.seats.count(seat => seat is not none) == readers_placed(plan, month)
   }
-
-  if is_readable(plan, month) {
-    prove every n in 0..=plan.seats.size {
-      plan.seats[..n].count(seat => seat is not none)
-        == range_list(0, n).count(reader => worth(plan, month, reader) >= 0)
-    }
-  }
 }
 
 pub proof fn lawful_is_readable(plan: Plan, month: Month) {
@@ -78,6 +71,7 @@ pub proof fn somebody_gains(plan: Plan, other: Plan, month: Month) {
   claim if is_better_off(plan, other, month) { readers_preferring(plan, other, month) > 0 }
 }
 
+// If no reader prefers a plan, then it has at least as many losing too.
 pub proof fn no_gain_no_higher_rank(plan: Plan, other: Plan, month: Month, old_plan: Plan) {
   require every reader in 0..month.members.size {
     worth(plan, month, reader) <= worth(other, month, reader)
