@@ -50,19 +50,38 @@ On four cores, picking 60 of 100 titles for 500 members takes about 7 seconds, a
 1,000 members about 30.
 
 ## What's proved, checked and tested
-**Checked on every run.** Each circle is within its minimum and maximum size, nobody has a book
-that they ruled out, and there are no more books than were asked for. Neither the Python nor the
-flow is proved, so their answers are checked. It's proved that the check ensures those rules, and
-that no result reaches the report without passing it.
+**Checked on every run.** Each circle is within its minimum and maximum size, and there are no more
+books than were asked for. The old module's result is also checked for a book that a reader ruled
+out. Neither the Python nor the flow algorithm is proved, so their answers are checked. It's proved
+that the check ensures those rules, and that no result reaches the report without passing it.
 
-**Proved,** of the lists that the report is made from:
-- Each member appears exactly once, in a circle or left out.
-- No book has two circles.
-- The new result never places fewer members than the old one.
-- It differs from the old one only if its score is better. Working out the score is only tested.
+**Proved,** for any run that finishes, from the ratings that the Python gives:
+- In the lists that the report is made from, each member appears exactly once, in a circle or left
+  out, and no book has two circles.
+- Whatever the flow does, it gives nobody a book that they ruled out.
+- The new result never places fewer members than the old one, which is exactly what the old module
+  answered.
+- It differs from the old one only if it places more members, or as many with a higher total rating.
+  If anyone loses, someone gains.
+- The figures at the end of the report are right, including who gained and lost. They're compared
+  with definitions in src/welfare.stet, which share no code with the search.
+- The search stops only when the flow has no better seating for the same books, or with one title
+  added, dropped or exchanged. That includes the sets of books that it skips, assuming that the
+  flow wouldn't have crashed on them. That the flow's seating is the best is only tested.
+- A point of rating costs the flow more than one loss in each circle, and a seat beyond a circle's
+  minimum costs more than one seat in each circle, for any number of circles. That the flow is
+  built rightly from those prices is only tested.
+- No name or title can add a line to a list, and a report counts as a success only if all of it was
+  written.
 
 **Only tested.**
-- The flow finds the best seating for its books, and no single change of title would improve the
-  result. Both are compared with trying every seating, in small communities.
-- Reading the ballots, refusing repeated names, and the old module's own result.
-- The counts of who gained and lost, and turning the lists into text.
+- The flow finds the best seating for its books, and so no single change would improve the result.
+  - Both are compared with trying every seating, for up to 6 members and 3 circles.
+  - Both are compared with a separate solver, for up to 40 members. The flow gets up to 16 circles.
+  - The flow has to find moves that run through every one of up to 61 circles.
+  - For 300 and 6,000 members, the printed circles are searched for a better seating with the same
+    books. Other books aren't tried at those sizes.
+- The search finishes, gives the same result on one core as on several, and never fails its check.
+  The check refuses no lawful plan.
+- Reading the options and the ballots, refusing repeated names, and the old module's own result.
+- Putting the right names and titles in the printed lists, and those lists in the report.
