@@ -10,6 +10,9 @@
 - **May someone whom the old result placed be left out?** The spec protects only the number placed.
   So yes, when seats are short and that makes a better result. They count as having lost.
 - **May two circles read the same title?** Taken as no.
+- **Does rule 6 apply to each move, or to the result as a whole?** Taken as the whole. Once the
+  result is better, a reader may be moved to a book that they rate the same, even if that helps
+  nobody.
 
 ## What must always hold
 1. No circle is smaller than the minimum or larger than the maximum.
