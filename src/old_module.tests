@@ -47,6 +47,17 @@ test "two titles or members that would be printed alike are refused" {
   expect complaint("member,Emma\u{200e},Emma\u{200f}") == "\"Emma\u{200f}\" is on the ballot twice"
 }
 
+test "a character that can't be seen doesn't hide a repeat" {
+  expect complaint("member,A\nAnn,no\nAnn\u{200b},love")
+    == "\"Ann\u{200b}\" has more than one ballot"
+  expect complaint("member,Jane Eyre,Jane\u{a0}Eyre") == "\"Jane\u{a0}Eyre\" is on the ballot twice"
+}
+
+test "a name or a title with nothing to see is refused" {
+  expect complaint("member,A\nAnn,no\n\u{200b},love") == "the name on ballot 2 is blank"
+  expect complaint("member,A,\u{feff}") == "title 2 is blank"
+}
+
 test "a damaged file is read or refused, and never crashes the Python" (at: u8, extra: Text) {
   var text = "member,\"A, B\",C\nAnn,love,no\nBo,,like\n"
   text.insert(Int(at) % text.size, extra)
