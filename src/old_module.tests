@@ -58,6 +58,65 @@ test "a name or a title with nothing to see is refused" {
   expect complaint("member,A,\u{feff}") == "title 2 is blank"
 }
 
+fn chars_where(is_wanted: fn(Char) -> Bool) -> List<Char> {
+  var chars = List<Char>()
+  for code in 0..=0x10ffff {
+    if Char.of(u32(code)) is some(char) and is_wanted(char) { chars.push(char) }
+  }
+
+  chars
+}
+
+fn expect_repeat(first: Str, second: Str) {
+  expect complaint("member,\"{first}\",\"{second}\"") is some(for_titles)
+    and for_titles.ends_with("is on the ballot twice")
+  expect complaint("member,A\n\"{first}\",no\n\"{second}\",no") is some(for_members)
+    and for_members.ends_with("has more than one ballot")
+}
+
+test "no invisible character makes a name, or tells two apart, wherever it is" {
+  invisible = chars_where(
+    char => unicode.is_default_ignorable(char)
+      or (unicode.category(char) == :control and not char.is_space())
+  )
+
+  for char in invisible {
+    expect_repeat("Zoë Lee", "{char} Z{char}oe{char}\u{308} {char} Lee {char}")
+    expect complaint("member,A\n{char} {char},no") is some(message) and message.ends_with("blank")
+  }
+}
+
+test "no kind or amount of space between words tells two names apart" {
+  for space in chars_where(char => unicode.category(char) == :space_separator) {
+    expect_repeat("Ann Lee", "Ann{space}Lee")
+    expect_repeat("Ann Lee", "{space}Ann {space}Lee{space}")
+  }
+}
+
+test "names that a reader can tell apart are kept, as they were typed" {
+  names: List<Text> = [
+    "Jo Ann",
+    "Joann",
+    "Jo-Ann",
+    "Ann Jo",
+    "José",
+    "Jose",
+    "C",
+    "C++",
+    "22",
+    "2²",
+    "?",
+    "李",
+    "王",
+    "Mary\u{a0}Lee",
+    "Hans\u{ad}peter",
+  ]
+
+  month = read_month("member,A\n" + names.map(name => "{name},no\n").join(""), limits)
+  expect month.members.map(member => member.name) == names
+  expect read_month("member," + names.join(","), limits).titles == names
+}
+
 test "a damaged file is read or refused, and never crashes the Python" (at: u8, extra: Text) {
   var text = "member,\"A, B\",C\nAnn,love,no\nBo,,like\n"
   text.insert(Int(at) % text.size, extra)
