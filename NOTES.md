@@ -29,8 +29,10 @@
 - Sign-up order gives no right to a seat. When seats are short, they go to the keenest readers.
 - The same ballots and options always give the same result.
 - Circles are listed in the ballot's order, and members in sign-up order.
-- A repeated member or title is refused, even if its case differs, or it has one control character
-  in place of another. Marks may be in any case, and blank rows are skipped.
+- A blank or repeated name or title is refused. That ignores case, invisible and control characters,
+  U+FFFD, and the kind and number of spaces between words. Letters that only look alike, such as a
+  Latin and a Cyrillic A, count as different.
+- Marks may be in any case, and blank rows are skipped.
 - A control character in a name or a title is printed as U+FFFD.
 - The old result has the titles whose ratings add up to the most. In sign-up order, each member
   joins their favorite of those with room, and a circle that ends up too small is called off.

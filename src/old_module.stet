@@ -1,6 +1,5 @@
 // Calls the community's old Python module, which is in legacy/, and checks what it returns.
 // old_module.py answers the port.
-import printf
 import unicode
 import ./month { Book, Limits, Member, Month, Reader }
 import ./plan { Plan }
@@ -16,6 +15,16 @@ pub port OldModule {
 
 pub fn read_month(text: Str, limits: Limits) -> Month {
   Ballots { titles, members } = OldModule.read_ballots(text)
+  check_names(titles, members.map(member => member.name))
+  Month { titles, members, limits }
+}
+
+// Fails unless whoever reads the report could make out each title and each member.
+fn check_names(titles: [Text], names: [Text]) {
+  if first_blank(titles) is some(at) { fail BadBallots { message: "title {at + 1} is blank" } }
+  if first_blank(names) is some(at) {
+    fail BadBallots { message: "the name on ballot {at + 1} is blank" }
+  }
 
   // Everything else knows titles and members by position, so a repeat would be picked or placed
   // twice.
@@ -23,22 +32,35 @@ pub fn read_month(text: Str, limits: Limits) -> Month {
     fail BadBallots { message: "\"{title}\" is on the ballot twice" }
   }
 
-  if first_repeat(members.map(member => member.name)) is some(name) {
+  if first_repeat(names) is some(name) {
     fail BadBallots { message: "\"{name}\" has more than one ballot" }
   }
-
-  Month { titles, members, limits }
 }
+
+fn first_blank(names: [Text]) -> Size? { names.find_where(name => visible_key(name).is_empty()) }
 
 fn first_repeat(names: [Text]) -> Text? {
   var seen = Set<Text>()
   for name in names {
-    // The report prints every control character alike, so those can't tell two names apart.
-    key = printf.replace_control_chars(unicode.name_key(name))
-    if not seen.add(key) { return name }
+    if not seen.add(visible_key(name)) { return name }
   }
 
   none
+}
+
+// What's left of a name without its case, its extra spaces and the characters that can't be read.
+fn visible_key(name: Str) -> Text {
+  var visible = ""
+  for char in name.chars {
+    if is_legible(char) { visible.push_char(char) }
+  }
+
+  unicode.name_key(unicode.words(visible).join(" "))
+}
+
+// The report prints every control character as U+FFFD, so neither can tell two names apart.
+fn is_legible(char: Char) -> Bool {
+  not (char.is_unsafe_to_print() or char == '\u{fffd}' or unicode.is_default_ignorable(char))
 }
 
 // The result that the old module would have announced.
