@@ -36,6 +36,11 @@ test "a mistake is reported with its line" {
   expect complaint("member,A\n\"Ann,no") == "line 2: unexpected end of data"
 }
 
+test "a ballot isn't mistaken for the row of titles" {
+  expect complaint("Ann,love,no\nBo,like,love\nCy,no,love\n")
+    == "line 1: expected \"member\" and the titles, but this looks like a ballot"
+}
+
 test "a repeated title or member is refused, however it's typed" {
   expect complaint("member,Emma,EMMA") == "\"EMMA\" is on the ballot twice"
   expect complaint("member,A\nzoe\u{308},no\nZoë,love") == "\"Zoë\" has more than one ballot"
