@@ -41,6 +41,23 @@ test "a ballot isn't mistaken for the row of titles" {
     == "line 1: expected \"member\" and the titles, but this looks like a ballot"
 }
 
+test "no ballots are accepted without their titles" {
+  marks = ["love", "Like", " maybe", "NO", ""]
+  var first_ballot = "Ann"
+  for _ in 0..each(1..=3) { first_ballot.add(",{marks[each(0..marks.size)]}") }
+
+  second_ballot = first_ballot.replace("Ann", "Bo")
+  for start in ["", "\u{feff}", ",,\n"] {
+    expect complaint("{start}{first_ballot}\n{second_ballot}\n") is some(message)
+      and message.ends_with("this looks like a ballot")
+  }
+}
+
+test "a book may have the same name as a mark" {
+  expect read_month("Member,Love\nAnn,no", limits).titles == ["Love"]
+  expect read_month("Your name,Love,Emma\nAnn,no,no", limits).titles == ["Love", "Emma"]
+}
+
 test "a repeated title or member is refused, however it's typed" {
   expect complaint("member,Emma,EMMA") == "\"EMMA\" is on the ballot twice"
   expect complaint("member,A\nzoe\u{308},no\nZoë,love") == "\"Zoë\" has more than one ballot"
