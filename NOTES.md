@@ -33,6 +33,8 @@
   U+FFFD, and the kind and number of spaces between words. Letters that only look alike, such as a
   Latin and a Cyrillic A, count as different.
 - Marks may be in any case, and blank rows are skipped.
+- The first column may have any heading. But if every title is also a mark, the row is refused as a
+  ballot with no titles above it, unless that heading is `member`.
 - A control character in a name or a title is printed as U+FFFD.
 - The old result has the titles whose ratings add up to the most. In sign-up order, each member
   joins their favorite of those with room, and a circle that ends up too small is called off.

@@ -19,9 +19,14 @@ def read_ballots(text):
     if not rows:
         raise BallotError("the file is empty")
 
-    line, (_, *titles) = rows[0]
+    line, (heading, *titles) = rows[0]
     if not titles:
         raise BallotError(f"line {line}: expected a heading, and then titles with commas between")
+    # The heading "member" settles it, so that a book can still be called Love.
+    if heading.lower() != "member" and all(title.lower() in RATINGS for title in titles):
+        raise BallotError(
+            f'line {line}: expected "member" and the titles, but this looks like a ballot'
+        )
     if not all(titles):
         raise BallotError(f"line {line}: a title is blank")
     return titles, [_ballot(line, cells, titles) for line, cells in rows[1:]]
