@@ -36,6 +36,10 @@ test "a mistake is reported with its line" {
   expect complaint("member,A\n\"Ann,no") == "line 2: unexpected end of data"
 }
 
+test "a quote that's never closed is reported where it opens" {
+  expect complaint("member,A\n\"Ann,no\nBo,no\nCy,no\n") == "line 2: unexpected end of data"
+}
+
 test "a ballot isn't mistaken for the row of titles" {
   expect complaint("Ann,love,no\nBo,like,love\nCy,no,love\n")
     == "line 1: expected \"member\" and the titles, but this looks like a ballot"
