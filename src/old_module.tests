@@ -40,6 +40,15 @@ test "a quote that's never closed is reported where it opens" {
   expect complaint("member,A\n\"Ann,no\nBo,no\nCy,no\n") == "line 2: unexpected end of data"
 }
 
+test "every mistake in a ballot is reported on the line where that ballot starts" {
+  mistake = each("\"Zoe,no", "Zoe,\"no", "\"Zoe\"x,no", "\"Zoe\nLee\",x", "\"Zoe\nLee\"", ",no")
+  rows: List<Text> = ["member,A\n", "Ann,no\r\n", "\n", "\"Bo\nLee\",love\n", "Cy,\n", "Di,like\n"]
+  at = each(1..=rows.size)
+  above = rows[..at].join("")
+  expect complaint("{above}{mistake}\n{rows[at..].join("")}") is some(message)
+    and message.starts_with("line {above.count("\n") + 1}: ")
+}
+
 test "a ballot isn't mistaken for the row of titles" {
   expect complaint("Ann,love,no\nBo,like,love\nCy,no,love\n")
     == "line 1: expected \"member\" and the titles, but this looks like a ballot"
