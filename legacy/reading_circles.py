@@ -33,14 +33,17 @@ def read_ballots(text):
 
 
 def _rows(text):
-    """Returns the line number and the cells of each row that isn't blank."""
+    """Returns the first line number and the cells of each row that isn't blank."""
     # Spreadsheets often begin the file with a byte-order mark.
     lines = io.StringIO(text.removeprefix("\ufeff"), newline="")
     reader = csv.reader(lines, skipinitialspace=True, strict=True)
+    rows, start = [], 1
     try:
-        rows = [(reader.line_num, [cell.strip() for cell in row]) for row in reader]
+        for row in reader:
+            rows.append((start, [cell.strip() for cell in row]))
+            start = reader.line_num + 1
     except csv.Error as error:
-        raise BallotError(f"line {reader.line_num}: {error}") from error
+        raise BallotError(f"line {start}: {error}") from error
     return [(line, cells) for line, cells in rows if any(cells)]
 
 
