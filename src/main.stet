@@ -22,6 +22,28 @@ Options is cli.Cli {
 }
 
 fn run(options: Options) -> Text {
+  // The rules are kept for the limits that the user chose, and the ballots in their file.
+  claim before report.text(_, reported, _) {
+    reported.limits.max_books == options.books
+      and reported.limits.min_size == options.min_size
+      and reported.limits.max_size == options.max_size
+  }
+
+  claim before report.text(_, reported, _) {
+    any old_module.read_month(_, _) returned answer { answer == reported }
+  }
+
+  claim before old_module.read_month(ballots, _) {
+    any io.read_text(_, _) returned contents { contents == ballots }
+  }
+
+  // The plan in the report is the search's, so what's proved of the search holds of it.
+  claim before report.text(plan, reported, baseline) {
+    any search.improve(asked, start) returned answer {
+      asked == reported and start == baseline and answer == plan
+    }
+  }
+
   // The report compares with the old module's result, and with no other plan.
   claim before report.text(_, reported, baseline) {
     any old_module.old_plan(asked) returned answer { asked == reported and answer == baseline }
@@ -47,6 +69,9 @@ fn main() -> u8 {
   claim if result == 0 {
     after report.text(_, _, _) returned _ { io.write_stdout returned _ }
   }
+
+  // Only the command line, as with --help, can make it succeed without a report.
+  claim if result == 0 { io.write_stdout returned _ or cli.report called }
 
   options = cli.read<Options>("circles") catch e { return cli.report(e) }
   text = run(options) catch failure {

@@ -14,6 +14,14 @@ pub port OldModule {
 }
 
 pub fn read_month(text: Str, limits: Limits) -> Month {
+  // The month has all the ballots that the module read, unchanged, and the limits that were given.
+  claim if succeeds { result.limits == limits }
+  claim if succeeds {
+    any OldModule.read_ballots(asked) returned answer {
+      asked == text and result.titles == answer.titles and result.members == answer.members
+    }
+  }
+
   Ballots { titles, members } = OldModule.read_ballots(text)
   check_names(titles, members.map(member => member.name))
   Month { titles, members, limits }
