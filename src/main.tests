@@ -48,6 +48,13 @@ test "a month with no members has no circles" with scenarios {
   })
 }
 
+test "when no circle can be formed, everyone is listed as left out" with scenarios {
+  with_ballots("member,Emma\nAnn,love\nBo,\nCy,no\n", () => {
+    expect run_command("in --books 1 --min 3 --max 3").stdout
+      .starts_with("No circle could be formed.\n\nLeft out (3)\n  Ann\n  Bo\n  Cy\n\nAgainst")
+  })
+}
+
 test "a name or a title can't add a line or control the terminal" with scenarios {
   with_ballots("member,\x1b[2J\n\"Ann\n  Bo\",love\n", () => {
     expect run_command("in --books 1 --min 1 --max 1").stdout

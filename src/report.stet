@@ -2,7 +2,7 @@
 import printf
 import ./month { Month, Reader }
 import ./plan { Plan }
-import ./roster { Roster }
+import ./roster { Circle, Roster }
 import ./score { Score }
 import ./welfare { is_better_off, is_readable, rating_total, readers_placed, readers_preferring }
 
@@ -11,34 +11,75 @@ pub fn text(plan: Plan, month: Month, old_plan: Plan) -> Text {
   proved require plan.placed() >= old_plan.placed()
   proved require old_plan.keeps_rules(month)
   proved require plan == old_plan or is_better_off(plan, old_plan, month)
-  claim result.bytes.ends_with(true_comparison(plan, month, old_plan))
 
-  roster = Roster.of(plan, month)
-  var sections = roster.circles.map(circle => {
-    listing("Reading {month.titles[circle.book]}", circle.readers, month)
-  })
+  // It lists exactly the roster, so the roster's rules hold of what's printed.
+  claim result.bytes
+    == true_lists(Roster.of(plan, month), month) + true_comparison(plan, month, old_plan)
 
-  if sections.is_empty() { sections.push("No circle could be formed.\n") }
-  if not roster.left_out.is_empty() { sections.push(listing("Left out", roster.left_out, month)) }
-  sections.push(comparison(plan, month, old_plan))
-  sections.join("\n")
+  lists(Roster.of(plan, month), month) + comparison(plan, month, old_plan)
+}
+
+// Each circle under its own title, and then those left out.
+pub spec fn true_lists(roster: Roster, month: Month) -> [u8] {
+  circles = roster.circles.flat_map(circle => true_circle(circle, month))
+  placed = if roster.circles.is_empty() { "No circle could be formed.\n\n".bytes } else { circles }
+  if roster.left_out.is_empty() { return placed }
+  placed + true_list("Left out", roster.left_out, month)
+}
+
+spec fn true_circle(circle: Circle, month: Month) -> [u8] {
+  title = as_printed(month.titles.get(circle.book))
+  true_list("Reading ".bytes + title, circle.readers, month)
+}
+
+spec fn true_list(heading: [u8], readers: [Reader], month: Month) -> [u8] {
+  names = readers.flat_map(reader => true_line(reader, month))
+  heading + " ({readers.size})\n".bytes + names + ['\n']
+}
+
+spec fn true_line(reader: Reader, month: Month) -> [u8] {
+  "  ".bytes + as_printed(month.members.get(reader)?.name) + ['\n']
+}
+
+spec fn as_printed(name: Text?) -> [u8] {
+  if name is some(typed) { printf.replace_control_chars(typed).bytes } else { [] }
+}
+
+fn lists(roster: Roster, month: Month) -> Text {
+  claim result.bytes == true_lists(roster, month)
+
+  var lines = ""
+  for at, circle in roster.circles {
+    invariant lines.bytes == roster.circles[..at].flat_map(done => true_circle(done, month))
+
+    title = printf.replace_control_chars(month.titles[circle.book])
+    lines.add(listing("Reading {title}", circle.readers, month))
+  }
+
+  if roster.circles.is_empty() { lines.add("No circle could be formed.\n\n") }
+  if not roster.left_out.is_empty() { lines.add(listing("Left out", roster.left_out, month)) }
+  lines
 }
 
 spec fn line_count(bytes: [u8]) -> Int { bytes.count(byte => byte == '\n') }
 
 fn listing(heading: Str, readers: [Reader], month: Month) -> Text {
-  // Whatever is in the names, there's one line for the heading and one for each reader.
-  claim line_count(result.bytes) == 1 + readers.size
+  proved require line_count(heading.bytes) == 0
+  claim result.bytes == true_list(heading.bytes, readers, month)
+
+  // Whatever is in the names, there's a line for the heading, one for each reader and a blank one.
+  claim line_count(result.bytes) == 2 + readers.size
 
   // Members type their own names, which mustn't be able to add a line or control the terminal.
-  var lines = "{printf.replace_control_chars(heading)} ({readers.size})\n"
+  var names = ""
   for at, reader in readers {
-    invariant line_count(lines.bytes) == 1 + at
+    invariant line_count(names.bytes) == at
+    invariant names.bytes == readers[..at].flat_map(done => true_line(done, month))
 
-    lines.add("  {printf.replace_control_chars(month.members[reader].name)}\n")
+    names.add("  {printf.replace_control_chars(month.members[reader].name)}\n")
   }
 
-  lines
+  "{heading} ({readers.size})\n{names}\n"
 }
 
 // The last lines of the report, with each figure worked out from the ballots.
