@@ -69,7 +69,6 @@ pub fn improve(month: Month, old_plan: Plan) -> Plan {
   claim no_exchange_helps(result, none, month, old_plan)
   claim every title in 0..month.titles.size { no_exchange_helps(result, title, month, old_plan) }
 
-  proof lawful_is_readable(old_plan, month)
   old_score = Score.of(old_plan, month, old_plan)
   var search = Search { month, old_plan, best: old_plan, best_score: old_score }
   loop {
