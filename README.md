@@ -44,10 +44,11 @@ sign-up order. `love` rates a book 3, `like` 2, `maybe` 1 and a blank 0. `no` ru
     Gus,no,maybe,love
 
 It exits with 1 for a mistake in the ballots, 2 for a wrong option or a file that can't be read, 3
-if output was lost, and 4 if the old module's result breaks the rules.
+if output was lost, and 4 if the old module's result breaks the rules. It exits with 101 if that
+module crashes, or returns something impossible such as a rating off the scale.
 
-On four cores, picking 60 of 100 titles for 500 members takes about 7 seconds, and 110 of 150 for
-1,000 members about 30.
+On four cores, picking 60 of 100 titles for 500 members has taken up to 17 seconds, and 110 of 150
+for 1,000 members up to 83. It was slowest when a few titles had most of the votes.
 
 ## What's proved, checked and tested
 **Checked on every run.** Each circle is within its minimum and maximum size, and there are no more
@@ -56,8 +57,10 @@ out. Neither the Python nor the flow algorithm is proved, so their answers are c
 that the check ensures those rules, and that no result reaches the report without passing it.
 
 **Proved,** for any run that finishes, from the ratings that the Python gives:
-- In the lists that the report is made from, each member appears exactly once, in a circle or left
-  out, and no book has two circles.
+- The search is given every ballot that the Python read, and the limits in the options.
+- In the report, each member appears exactly once, under their own book's title or as left out, and
+  no book has two circles. A member here is a row, and a book a column. Refusing two with the same
+  name is only tested.
 - Whatever the flow does, it gives nobody a book that they ruled out.
 - The new result never places fewer members than the old one, which is exactly what the old module
   answered.
@@ -70,7 +73,8 @@ that the check ensures those rules, and that no result reaches the report withou
   flow wouldn't have crashed on them. That the flow's seating is the best is only tested.
 - A point of rating costs the flow more than one loss in each circle, and a seat beyond a circle's
   minimum costs more than one seat in each circle, for any number of circles. That the flow is
-  built rightly from those prices is only tested.
+  built rightly from those prices is only tested. Above 37,836 circles they don't fit the flow's
+  32 bits, and the command would crash.
 - No name or title can add a line to a list, and a report counts as a success only if all of it was
   written.
 
@@ -83,5 +87,5 @@ that the check ensures those rules, and that no result reaches the report withou
     books. Other books aren't tried at those sizes.
 - The search finishes, gives the same result on one core as on several, and never fails its check.
   The check refuses no lawful plan.
-- Reading the options and the ballots, refusing repeated names, and the old module's own result.
-- Putting the right names and titles in the printed lists, and those lists in the report.
+- Reading the options and the ballots, and refusing blank or repeated names.
+- The old module's own result.
