@@ -12,7 +12,18 @@
 - **May two circles read the same title?** Taken as no.
 - **Does rule 6 apply to each move, or to the result as a whole?** Taken as the whole. Once the
   result is better, a reader may be moved to a book that they rate the same, even if that helps
-  nobody.
+  nobody. That's usual: it happened in 191 of 200 drawn clubs of 40. If members get to see the old
+  result, a tie should keep them where they were.
+- **Is one more member placed worth any loss to the others?** Taken as yes. With one book to pick,
+  three readers who love it are moved to a book that nobody voted for, if that seats a fourth. The
+  spec would also allow the highest total rating that places no fewer than the old result.
+- **Is changing one title at a time enough?** Taken as yes, though it can leave a minority out. Say
+  circles need two, Ann will only read A, Bo only C, Cy B or C, and Dee A or B. If the old result is
+  Cy and Dee reading B, it stands, though A and C would place all four. Of 600 small drawn clubs
+  that ruled most books out, 5 could have placed more. Trying two titles at once would be slower.
+- **May a name hold a line break?** Taken as yes, as CSV allows. So a stray quote before one name
+  and another after a later one turn those rows into one ballot, with one long name. Refusing line
+  breaks would catch that.
 
 ## What must always hold
 1. No circle is smaller than the minimum or larger than the maximum.
