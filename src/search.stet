@@ -51,6 +51,13 @@ pub spec fn is_exchange(
     and after.size <= month.limits.max_books
 }
 
+// The set has no more books than were asked for, and they're in the ballot's order.
+pub spec fn is_book_set(books: [Book], month: Month) -> Bool {
+  books.size <= month.limits.max_books
+    and every book in books { book < month.titles.size }
+    and every at in 1..books.size { books[at - 1] < books[at] }
+}
+
 pub fn improve(month: Month, old_plan: Plan) -> Plan {
   proved require old_plan.keeps_rules(month)
   claim result.keeps_rules(month)
@@ -63,6 +70,13 @@ pub fn improve(month: Month, old_plan: Plan) -> Plan {
   // Nobody is made to lose unless somebody gains.
   claim if readers_preferring(old_plan, result, month) > 0 {
     readers_preferring(result, old_plan, month) > 0
+  }
+
+  // In a small club, no other books would do better.
+  claim if month.titles.size <= 12 and month.members.size <= 200 {
+    every books: List<Book> {
+      if is_book_set(books, month) { flow_cannot_beat(result, books, month, old_plan) }
+    }
   }
 
   // It only stops when reseating, or adding, dropping or exchanging a title, wouldn't help.

@@ -38,18 +38,47 @@ test "a tie moves nobody" {
   expect improve(month, plan_of("-CBBC")) == plan_of("-CBBC")
 }
 
-test "the result keeps the rules, and no exchange or reseating would improve it" (draw: Draw) {
+test "the result keeps the rules, and no other that keeps them is better" (draw: Draw) {
   month = draw.month()
   (old_plan, plan) = old_and_new(month)
-  books = model.books_if_allowed(month, plan.seats) else panic("the plan breaks a limit")
+  expect model.books_if_allowed(month, plan.seats) is not none
   merit = model.merit(month, plan.seats, old_plan.seats)
   expect plan == old_plan or merit > model.merit(month, old_plan.seats, old_plan.seats)
 
-  for others, best in model.best_merits(month, old_plan.seats) {
-    added = others.count(book => not books.has(book))
-    dropped = books.count(book => not others.has(book))
-    if added <= 1 and dropped <= 1 { expect merit >= best }
-  }
+  for _, best in model.best_merits(month, old_plan.seats) { expect merit >= best }
+}
+
+type TitleCount = Int where 5 <= it <= 12
+type FewBooks = Int where 2 <= it <= 4
+
+test "no other books would do better in a small club" (
+  draw: Draw,
+  titles: TitleCount,
+  books: FewBooks,
+  has_room: Bool,
+) {
+  // There are just enough members to fill the circles, which makes the best books hard to find.
+  month = draw.club(members: 3 * books, titles: titles, books: books, sizes: (3, 3 + Int(has_room)))
+  (old_plan, plan) = old_and_new(month)
+  expect model.books_if_allowed(month, plan.seats) is not none
+
+  merits = model.book_sets(month).filter_map(set => chairs.best_merit(month, set, old_plan.seats))
+  expect merits.max() == model.merit(month, plan.seats, old_plan.seats)
+}
+
+// Only the last title and the last but two seat four, and no single change leads there from the one
+// between them. The members after those four rule out everything.
+fn placed_in_padded_club(titles: Int, members: Int) -> Int {
+  var ballots = ["3xx", "xx3", "x32", "23x"].map(marks => marks.pad_start(titles, 'x'))
+  ballots.grow_to(members, "x".repeat(titles))
+  month = month_of(ballots.map(ballot => ballot[..]), books: 2, sizes: (2, 4))
+  old_and_new(month).1.placed()
+}
+
+test "a club is small with up to 12 titles and 200 members" {
+  expect placed_in_padded_club(each(3, 12), each(4, 200)) == 4
+  expect placed_in_padded_club(13, each(4, 200)) == 2
+  expect placed_in_padded_club(each(3, 12), 201) == 2
 }
 
 // Asks the chairs model about every set of books that's at most one title in and one out away.
