@@ -17,10 +17,6 @@
 - **Is one more member placed worth any loss to the others?** Taken as yes. With one book to pick,
   three readers who love it are moved to a book that nobody voted for, if that seats a fourth. The
   spec would also allow the highest total rating that places no fewer than the old result.
-- **Is changing one title at a time enough?** Taken as yes, though it can leave a minority out. Say
-  circles need two, Ann will only read A, Bo only C, Cy B or C, and Dee A or B. If the old result is
-  Cy and Dee reading B, it stands, though A and C would place all four. Of 600 small drawn clubs
-  that ruled most books out, 5 could have placed more. Trying two titles at once would be slower.
 - **May a name hold a line break?** Taken as yes, as CSV allows. So a stray quote before one name
   and another after a later one turn those rows into one ballot, with one long name. Refusing line
   breaks would catch that.
@@ -32,12 +28,15 @@
 4. The new result never places fewer members than the old one.
 5. No more books are picked than were asked for, and none is picked twice.
 6. Nobody is moved from the old result unless the community as a whole is better off.
+7. With up to 12 titles and 200 members, no result that keeps the rules is better than the one
+   printed. Better means more members placed, then a higher total rating, then fewer who lost.
 
 ## Other rules
 - A reader gains if they're newly placed, or rate their new book above their old one, and loses in
   the opposite cases. Another book with the same rating is neither.
 - A blank isn't a refusal, so a member may be given a book that they didn't vote for.
 - Sign-up order gives no right to a seat. When seats are short, they go to the keenest readers.
+- If changing one title at a time finds one of the best results, that's the one that's printed.
 - The same ballots and options always give the same result.
 - Circles are listed in the ballot's order, and members in sign-up order.
 - A blank or repeated name or title is refused. That ignores case, invisible and control characters,

@@ -6,8 +6,12 @@ circle too.
 The old Python module still turns ballots into ratings, and gives its own result to compare with.
 Starting from that, the command tries adding, dropping and exchanging one title at a time, and
 reassigns the readers by minimum-cost flow after each. It keeps a change that places more members,
-or as many with a higher total rating, or the same on both with fewer readers losing. It stops when
-no single change helps, so a better set of books may still exist.
+or as many with a higher total rating, or the same on both with fewer readers losing. What it
+promises depends on the size of the club:
+- **With at most 12 titles and at most 200 members,** it goes on to try every set of books. No
+  result that keeps the rules is better than the one that's printed.
+- **With more titles or more members,** it stops when no single change helps, so a better set of
+  books may still exist.
 
 The original module wasn't supplied, so legacy/reading_circles.py stands in for it (see NOTES.md).
 
@@ -68,9 +72,12 @@ that the check ensures those rules, and that no result reaches the report withou
   If anyone loses, someone gains.
 - The figures at the end of the report are right, including who gained and lost. They're compared
   with definitions in src/welfare.stet, which share no code with the search.
-- The search stops only when the flow has no better seating for the same books, or with one title
-  added, dropped or exchanged. That includes the sets of books that it skips, assuming that the
-  flow wouldn't have crashed on them. That the flow's seating is the best is only tested.
+- The exchanges stop only when the flow has no better seating for the same books, or with one title
+  added, dropped or exchanged. Their result is printed, unless the club is small and a better one
+  is found.
+- With up to 12 titles and 200 members, the flow has no better seating for any set of books within
+  `--books`. Both this and the last include the sets that the search skips, assuming that the flow
+  wouldn't have crashed on them. That the flow's seating is the best is only tested.
 - A point of rating costs the flow more than one loss in each circle, and a seat beyond a circle's
   minimum costs more than one seat in each circle, for any number of circles. That the flow is
   built rightly from those prices is only tested. Above 37,836 circles they don't fit the flow's
@@ -79,9 +86,13 @@ that the check ensures those rules, and that no result reaches the report withou
   written.
 
 **Only tested.**
-- The flow finds the best seating for its books, and so no single change would improve the result.
-  - Both are compared with trying every seating, for up to 6 members and 3 circles.
-  - Both are compared with a separate solver, for up to 40 members. The flow gets up to 16 circles.
+- The flow finds the best seating for its books. So a small club's result is the best that there is,
+  and no single change would improve a larger one's.
+  - The flow and the result are compared with trying every seating, for up to 6 members and 3
+    circles.
+  - The flow is compared with a separate solver, for 40 members and up to 16 circles. That solver
+    also tries every set of books for up to 12 members and 12 titles, and every single change for
+    up to 40 members and 14 titles.
   - The flow has to find moves that run through every one of up to 61 circles.
   - For 300 and 6,000 members, the printed circles are searched for a better seating with the same
     books. Other books aren't tried at those sizes.

@@ -1,4 +1,5 @@
 // Picks the books. It starts from the old result, and exchanges titles for as long as that helps.
+// In a small club, it then tries every set of books.
 import parallel
 import ./month { Book, Month }
 import ./plan { Plan }
@@ -8,6 +9,10 @@ import ./welfare {
   is_readable, no_gain_no_higher_rank, ranks_above, reads_only, worth, is_better_off,
   lawful_is_readable, placed_is_readers_placed, readers_preferring, somebody_gains,
 }
+
+// The limits of a small club. Each title more would double the sets of books to try.
+const max_small_titles = 12
+const max_small_members = 200
 
 type Search { month: Month, old_plan: Plan, best: Plan, best_score: Score }
   claim @best.keeps_rules(@month)
@@ -55,7 +60,7 @@ pub spec fn is_exchange(
 pub spec fn is_book_set(books: [Book], month: Month) -> Bool {
   books.size <= month.limits.max_books
     and every book in books { book < month.titles.size }
-    and every at in 1..books.size { books[at - 1] < books[at] }
+    and every at, book in books { books[..at].all(earlier => earlier < book) }
 }
 
 pub fn improve(month: Month, old_plan: Plan) -> Plan {
@@ -79,9 +84,32 @@ pub fn improve(month: Month, old_plan: Plan) -> Plan {
     }
   }
 
+  // What the exchanges found stands, unless the club is small and other books beat it.
+  claim result == exchange_titles(month, old_plan).best
+    or (month.titles.size <= 12
+      and month.members.size <= 200
+      and ranks_above(result, exchange_titles(month, old_plan).best, month, old_plan))
+
+  var search = exchange_titles(month, old_plan)
+  if month.titles.size <= max_small_titles and month.members.size <= max_small_members {
+    search.try_each(book_sets(month))
+  }
+
+  proof lawful_is_readable(search.best, month)
+  proof placed_is_readers_placed(search.best, month)
+  proof somebody_gains(search.best, old_plan, month)
+  search.best
+}
+
+fn exchange_titles(month: Month, old_plan: Plan) -> Search {
+  proved require old_plan.keeps_rules(month)
+  claim result.month == month and result.old_plan == old_plan
+
   // It only stops when reseating, or adding, dropping or exchanging a title, wouldn't help.
-  claim no_exchange_helps(result, none, month, old_plan)
-  claim every title in 0..month.titles.size { no_exchange_helps(result, title, month, old_plan) }
+  claim no_exchange_helps(result.best, none, month, old_plan)
+  claim every title in 0..month.titles.size {
+    no_exchange_helps(result.best, title, month, old_plan)
+  }
 
   old_score = Score.of(old_plan, month, old_plan)
   var search = Search { month, old_plan, best: old_plan, best_score: old_score }
@@ -101,10 +129,7 @@ pub fn improve(month: Month, old_plan: Plan) -> Plan {
     }
 
     prove candidates[0] is none
-    proof lawful_is_readable(search.best, month)
-    proof placed_is_readers_placed(search.best, month)
-    proof somebody_gains(search.best, old_plan, month)
-    if search.best_score == score_before { return search.best }
+    if search.best_score == score_before { return search }
   }
 }
 
@@ -113,13 +138,18 @@ fn Search.try_exchanges(edit self, incoming: Book?) {
   claim @best == old @best or ranks_above(@best, old @best, @month, @old_plan)
   claim if @best == old @best { no_exchange_helps(@best, incoming, @month, @old_plan) }
 
-  choices = exchanges(@month, @best.books(@month), incoming)
+  @try_each(exchanges(@month, @best.books(@month), incoming))
+}
+
+fn Search.try_each(edit self, choices: [List<Book>]) {
+  claim @month == old @month and @old_plan == old @old_plan
+  claim @best == old @best or ranks_above(@best, old @best, @month, @old_plan)
+  claim every books in choices { flow_cannot_beat(@best, books, @month, @old_plan) }
+
   findings = parallel.map(choices, books => @try_books(books))
   for at, found in findings {
     invariant @best == old @best or ranks_above(@best, old @best, @month, @old_plan)
-    invariant if @best == old @best {
-      every books in choices[..at] { flow_cannot_beat(@best, books, @month, @old_plan) }
-    }
+    invariant every books in choices[..at] { flow_cannot_beat(@best, books, @month, @old_plan) }
 
     if found is some(plan) { @keep_if_better(plan) }
   }
@@ -187,6 +217,37 @@ fn exchanges(month: Month, books: [Book], incoming: Book?) -> List<List<Book>> {
   none_or_one_of(books)
     .map(outgoing => extended.filter(book => book != outgoing))
     .filter(exchanged => exchanged.size <= month.limits.max_books)
+}
+
+fn book_sets(month: Month) -> List<List<Book>> {
+  claim every books: List<Book> {
+    if is_book_set(books, month) { result.has(books) }
+  }
+
+  var sets: List<List<Book>> = [[]]
+  for title in 0..month.titles.size {
+    invariant every books: List<Book> {
+      if is_book_set(books, month) and books.all(book => book < title) { sets.has(books) }
+    }
+
+    with_title =
+      sets.filter(books => books.size < month.limits.max_books).map(books => books + [Book(title)])
+
+    prove every books: List<Book> {
+      if is_book_set(books, month) and books.last() == title { with_title.has(books) }
+    } by {
+      if is_book_set(books, month) and books.last() == title {
+        spec rest = books[..books.size - 1]
+        prove is_book_set(rest, month) and rest.all(book => book < title)
+        prove sets.has(rest)
+        prove books == rest + [Book(title)]
+      }
+    }
+
+    sets += with_title
+  }
+
+  sets
 }
 
 fn none_or_one_of(books: [Book]) -> List<Book?> {
