@@ -51,8 +51,9 @@ It exits with 1 for a mistake in the ballots, 2 for a wrong option or a file tha
 if output was lost, and 4 if the old module's result breaks the rules. It exits with 101 if that
 module crashes, or returns something impossible such as a rating off the scale.
 
-On four cores, picking 60 of 100 titles for 500 members has taken up to 17 seconds, and 110 of 150
-for 1,000 members up to 83. It was slowest when a few titles had most of the votes.
+The slowest month that was tried with 12 titles and 200 members took 0.3 seconds on four cores, and
+1.1 on one. On four cores, picking 60 of 100 titles for 500 members has taken up to 17 seconds, and
+110 of 150 for 1,000 members up to 83. It was slowest when a few titles had most of the votes.
 
 ## What's proved, checked and tested
 **Checked on every run.** Each circle is within its minimum and maximum size, and there are no more
@@ -94,8 +95,8 @@ that the check ensures those rules, and that no result reaches the report withou
     also tries every set of books for up to 12 members and 12 titles, and every single change for
     up to 40 members and 14 titles.
   - The flow has to find moves that run through every one of up to 61 circles.
-  - For 300 and 6,000 members, the printed circles are searched for a better seating with the same
-    books. Other books aren't tried at those sizes.
+  - For 200, 300 and 6,000 members, the printed circles are searched for a better seating with the
+    same books. Other books aren't tried at those sizes.
 - The search finishes, gives the same result on one core as on several, and never fails its check.
   The check refuses no lawful plan.
 - Reading the options and the ballots, and refusing blank or repeated names.

@@ -73,7 +73,7 @@ def use_one_core():
     os.sched_setaffinity(0, [min(os.sched_getaffinity(0))])
 
 
-def check(path, books, min_size, max_size):
+def check(path, books, min_size, max_size, timeout=None):
     titles, ballots = reading_circles.read_ballots(path.read_text())
     names, ratings = zip(*ballots)
     picked = reading_circles.pick_titles(len(titles), ratings, books)
@@ -82,7 +82,7 @@ def check(path, books, min_size, max_size):
 
     options = [f"--books={books}", f"--min={min_size}", f"--max={max_size}"]
     command = [os.environ["PROGRAM"], path, *options]
-    output = subprocess.check_output(command, text=True)
+    output = subprocess.check_output(command, text=True, timeout=timeout)
     if hasattr(os, "sched_setaffinity"):
         assert subprocess.check_output(command, text=True, preexec_fn=use_one_core) == output
 
@@ -133,3 +133,8 @@ check(ballot_file, books=9, min_size=40, max_size=45)  # The minimum is hard to 
 # These circles are huge, and the report is more than a pipe holds.
 ballot_file.write_text(make_ballots(6000, 5))
 check(ballot_file, books=3, min_size=500, max_size=1500)
+
+# The largest club that gets every set of books tried, which may take only a few seconds. With seats
+# this short, hardly any set can be skipped.
+ballot_file.write_text(make_ballots(200, 12))
+check(ballot_file, books=12, min_size=1, max_size=10, timeout=10)
