@@ -1,4 +1,5 @@
 // These tests call the real Python, unless they set its answer.
+import ./month { Rating }
 import ./samples { Draw, month_of, plan_of }
 
 const limits = Limits { max_books: 1, min_size: 1, max_size: 1 }
@@ -47,6 +48,56 @@ test "every mistake in a ballot is reported on the line where that ballot starts
   above = rows[..at].join("")
   expect complaint("{above}{mistake}\n{rows[at..].join("")}") is some(message)
     and message.starts_with("line {above.count("\n") + 1}: ")
+}
+
+test "wherever two stray quotes fall, the file is refused or every ballot is read as it was cast" {
+  // A blank cell at the end or the start of a row lets a quote stand right beside a line break.
+  rows = [each("member,A,B", "member,A,"), "Ann,love,no", ",,", "Bo,no,", "Cy,,like", ""]
+  text = rows.join(each("\n", "\r\n", "\r"))
+  cast: List<List<Rating?>> = [[3, none], [none, 0], [0, 2]]
+
+  for second in 0..=text.size {
+    for first in 0..=second {
+      damaged = "{text[..first]}\"{text[first..second]}\"{text[second..]}"
+      month = read_month(damaged, limits) catch _ { continue }
+      expect month.members.map(member => member.ratings) == cast
+    }
+  }
+}
+
+fn stray_quote_on(line: Int) -> Text {
+  "line {line}: a cell has a line break in it, so look for a stray quote"
+}
+
+test "a line break is refused inside any cell, and trimmed from either end of it" {
+  line_break = each("\n", "\r\n", "\r")
+  (row, column) = (each(0..3), each(0..3))
+  var rows: List<List<Text>> = [
+    ["member", "Emma", "Dune"],
+    ["Ann", "love", "no"],
+    ["Bo", "no", "no"],
+  ]
+  plain = read_month(rows.map(cells => cells.join(",")).join("\n"), limits)
+
+  cell = copy rows[row][column]
+  for at in 0..=cell.size {
+    rows[row][column] = "\"{cell[..at]} {line_break} {cell[at..]}\""
+    text = rows.map(cells => cells.join(",")).join("\n")
+    if 0 < at < cell.size {
+      expect complaint(text) == stray_quote_on(row + 1)
+    } else {
+      expect read_month(text, limits) == plain
+    }
+  }
+}
+
+test "a line break comes before any other complaint about its row, but not about an earlier one" {
+  titles = each("\"a\nb\"", "\"a\nb\",love", "member,,\"a\nb\"", "member,\"a\nb\",\"a\nb\"")
+  expect complaint(titles) == stray_quote_on(1)
+
+  ballot = each("\"a\nb\"", ",\"a\nb\"", "\"a\nb\",x", "Ann,no,\"a\nb\"")
+  expect complaint("member,A\n{ballot}") == stray_quote_on(2)
+  expect complaint("member,A\n,no\n{ballot}") == "line 2: the name is blank"
 }
 
 test "a ballot isn't mistaken for the row of titles" {
