@@ -17,9 +17,11 @@
 - **Is one more member placed worth any loss to the others?** Taken as yes. With one book to pick,
   three readers who love it are moved to a book that nobody voted for, if that seats a fourth. The
   spec would also allow the highest total rating that places no fewer than the old result.
-- **May a name hold a line break?** Taken as yes, as CSV allows. So a stray quote before one name
-  and another after a later one turn those rows into one ballot, with one long name. Refusing line
-  breaks would catch that.
+- **Is a line break at a cell's edge trimmed even if the rest of the cell is a whole ballot?** Taken
+  as no, since rule 8 comes first. In `member,Emma,"` with `Ann,love,no"` on the next line, trimming
+  would make Ann's row a title. So such a cell is refused like one with a line break inside it.
+  If the quote closes sooner, as in `Ann",love,no`, the two lines are a lawful row of four titles.
+  The next ballot is then refused as too short, so only a club of one could lose its member.
 
 ## What must always hold
 1. No circle is smaller than the minimum or larger than the maximum.
@@ -30,6 +32,7 @@
 6. Nobody is moved from the old result unless the community as a whole is better off.
 7. With up to 12 titles and 200 members, no result that keeps the rules is better than the one
    printed. Better means more members placed, then a higher total rating, then fewer who lost.
+8. Two members' rows are never read as one ballot, and no member's row is read as part of a title.
 
 ## Other rules
 - A reader gains if they're newly placed, or rate their new book above their old one, and loses in
@@ -42,6 +45,11 @@
 - A blank or repeated name or title is refused. That ignores case, invisible and control characters,
   U+FFFD, and the kind and number of spaces between words. Letters that only look alike, such as a
   Latin and a Cyrillic A, count as different.
+- A line break (LF or CR) inside a cell is refused, on the line where its row starts, before any
+  other complaint about that row's cells. One at the start or the end of a cell is trimmed, unless
+  the rest is a whole ballot: a name, and a mark for each title.
+- A file that can't be split into cells is refused for that first. That's a quote that's never
+  closed, text straight after a closing quote, or a cell of more than 131,072 characters.
 - Marks may be in any case, and blank rows are skipped.
 - The first column may have any heading. But if every title is also a mark, the row is refused as a
   ballot with no titles above it, unless that heading is `member`.

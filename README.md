@@ -41,7 +41,8 @@ main.foreign beside the program. This picks at most two books, for circles of tw
       Readers who lost: 2
 
 The ballots are a CSV file in UTF-8, with a column for each title, and a row for each member in
-sign-up order. `love` rates a book 3, `like` 2, `maybe` 1 and a blank 0. `no` rules it out.
+sign-up order. `love` rates a book 3, `like` 2, `maybe` 1 and a blank 0. `no` rules it out. A
+cell with a line break inside it is refused, since that's how stray quotes swallow ballots.
 
     member,Middlemarch,Persuasion,Solaris
     Ann,love,like,
@@ -100,4 +101,5 @@ that the check ensures those rules, and that no result reaches the report withou
 - The search finishes, gives the same result on one core as on several, and never fails its check.
   The check refuses no lawful plan.
 - Reading the options and the ballots, and refusing blank or repeated names.
+- No ballot is lost to stray quotes. Two are tried at every pair of places in a small file.
 - The old module's own result.

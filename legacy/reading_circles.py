@@ -19,7 +19,8 @@ def read_ballots(text):
     if not rows:
         raise BallotError("the file is empty")
 
-    line, (heading, *titles) = rows[0]
+    line, cells = rows[0]
+    heading, *titles = _trimmed(line, cells)
     if not titles:
         raise BallotError(f"line {line}: expected a heading, and then titles with commas between")
     # The heading "member" settles it, so that a book can still be called Love.
@@ -40,15 +41,38 @@ def _rows(text):
     rows, start = [], 1
     try:
         for row in reader:
-            rows.append((start, [cell.strip() for cell in row]))
+            rows.append((start, row))
             start = reader.line_num + 1
     except csv.Error as error:
         raise BallotError(f"line {start}: {error}") from error
-    return [(line, cells) for line, cells in rows if any(cells)]
+    return [(line, cells) for line, cells in rows if any(cell.strip() for cell in cells)]
+
+
+def _trimmed(line, cells):
+    """Returns a row's cells without the spaces and line breaks around them."""
+    if any(_spans_rows(cell, len(cells)) for cell in cells):
+        raise BallotError(f"line {line}: a cell has a line break in it, so look for a stray quote")
+    return [cell.strip() for cell in cells]
+
+
+def _spans_rows(cell, row_size):
+    if not _has_line_break(cell):
+        return False
+    # A line break at a cell's edge is harmless, unless the rest of the cell is a whole ballot.
+    return _has_line_break(cell.strip()) or _is_ballot(cell, row_size)
+
+
+def _has_line_break(text):
+    return "\n" in text or "\r" in text
+
+
+def _is_ballot(text, row_size):
+    _, *marks = text.split(",")
+    return 0 < len(marks) == row_size - 1 and all(mark.strip().lower() in RATINGS for mark in marks)
 
 
 def _ballot(line, cells, titles):
-    name, *marks = cells
+    name, *marks = _trimmed(line, cells)
     if not name:
         raise BallotError(f"line {line}: the name is blank")
     if len(marks) != len(titles):

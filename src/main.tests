@@ -1,6 +1,7 @@
 // These tests run the real main, and the real Python, on a simulated machine.
 import server/scenarios { CommandResult, run_command, start_command }
-import ./old_module { OldModule }
+import ./month { Member }
+import ./old_module { Ballots, OldModule }
 
 const example: [u8] = embed "../examples/ballots.csv"
 
@@ -56,7 +57,10 @@ test "when no circle can be formed, everyone is listed as left out" with scenari
 }
 
 test "a name or a title can't add a line or control the terminal" with scenarios {
-  with_ballots("member,\x1b[2J\n\"Ann\n  Bo\",love\n", () => {
+  // The Python refuses a line break in a name, but the report mustn't rely on that.
+  members: List<Member> = [Member { name: "Ann\n  Bo", ratings: [3] }]
+  OldModule.read_ballots.answer_next(Ballots { titles: ["\x1b[2J"], members })
+  with_ballots("", () => {
     expect run_command("in --books 1 --min 1 --max 1").stdout
       .starts_with("Reading \u{fffd}[2J (1)\n  Ann\u{fffd}  Bo\n\nAgainst")
   })

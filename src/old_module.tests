@@ -43,7 +43,7 @@ test "a quote that's never closed is reported where it opens" {
 
 test "every mistake in a ballot is reported on the line where that ballot starts" {
   mistake = each("\"Zoe,no", "Zoe,\"no", "\"Zoe\"x,no", "\"Zoe\nLee\",x", "\"Zoe\nLee\"", ",no")
-  rows: List<Text> = ["member,A\n", "Ann,no\r\n", "\n", "\"Bo\nLee\",love\n", "Cy,\n", "Di,like\n"]
+  rows: List<Text> = ["member,A\n", "Ann,no\r\n", "\n", "\"Bo Lee\n\",love\n", "Cy,\n", "Di,like\n"]
   at = each(1..=rows.size)
   above = rows[..at].join("")
   expect complaint("{above}{mistake}\n{rows[at..].join("")}") is some(message)
@@ -100,6 +100,13 @@ test "a line break comes before any other complaint about its row, but not about
   expect complaint("member,A\n,no\n{ballot}") == "line 2: the name is blank"
 }
 
+test "a line break at a cell's edge doesn't hide a whole ballot" {
+  expect complaint("member,A,\"\nAnn,love,no\"\nBo,love,no") == stray_quote_on(1)
+  expect complaint("member,A,B\n\"Ann,love,no\n\",,") == stray_quote_on(2)
+  expect read_month("member,\"Eat, Pray, Love\n\",\"Dr, No\n\"", limits).titles
+    == ["Eat, Pray, Love", "Dr, No"]
+}
+
 test "a ballot isn't mistaken for the row of titles" {
   expect complaint("Ann,love,no\nBo,like,love\nCy,no,love\n")
     == "line 1: expected \"member\" and the titles, but this looks like a ballot"
@@ -128,8 +135,8 @@ test "a repeated title or member is refused, however it's typed" {
 }
 
 test "two titles or members that would be printed alike are refused" {
-  expect complaint("member,A\nAnn\tLee,no\n\"Ann\nLee\",no")
-    == "\"Ann\nLee\" has more than one ballot"
+  expect complaint("member,A\nAnn\tLee,no\nAnn\x0cLee,no")
+    == "\"Ann\x0cLee\" has more than one ballot"
   expect complaint("member,Emma\u{200e},Emma\u{200f}") == "\"Emma\u{200f}\" is on the ballot twice"
 }
 
