@@ -1,22 +1,6 @@
 # Notes
 
 ## Open questions
-- **Where is the old Python module?** It didn't come with the spec, so legacy/reading_circles.py
-  is written from the spec's one sentence about it. Its ballot format, its ratings and what it does
-  with a circle that's too small are guesses. To use the real one, call it from src/old_module.py,
-  and set `max_rating` in src/month.stet to the top of its scale.
-- **Can the real module's result break the rules below?** If it counts a circle that's too small,
-  no lawful result may place as many. The command then stops with an error, and prints no circles.
-- **May someone whom the old result placed be left out?** The spec protects only the number placed.
-  So yes, when seats are short and that makes a better result. They count as having lost.
-- **May two circles read the same title?** Taken as no.
-- **Does rule 6 apply to each move, or to the result as a whole?** Taken as the whole. Once the
-  result is better, a reader may be moved to a book that they rate the same, even if that helps
-  nobody. That's usual: it happened in 191 of 200 drawn clubs of 40. If members get to see the old
-  result, a tie should keep them where they were.
-- **Is one more member placed worth any loss to the others?** Taken as yes. With one book to pick,
-  three readers who love it are moved to a book that nobody voted for, if that seats a fourth. The
-  spec would also allow the highest total rating that places no fewer than the old result.
 - **Is a line break at a cell's edge trimmed even if the rest of the cell is a whole ballot?** Taken
   as no, since rule 8 comes first. In `member,Emma,"` with `Ann,love,no"` on the next line, trimming
   would make Ann's row a title. So such a cell is refused like one with a line break inside it.
@@ -29,12 +13,20 @@
 3. Each member appears exactly once, in a circle or among those left out.
 4. The new result never places fewer members than the old one.
 5. No more books are picked than were asked for, and none is picked twice.
-6. Nobody is moved from the old result unless the community as a whole is better off.
+6. The result differs from the old one only if the community is better off. That's judged of the
+   result as a whole, and not of each move.
 7. With up to 12 titles and 200 members, no result that keeps the rules is better than the one
    printed. Better means more members placed, then a higher total rating, then fewer who lost.
 8. Two members' rows are never read as one ballot, and no member's row is read as part of a title.
 
 ## Other rules
+- The old module is legacy/reading_circles.py, with its ballots and ratings, and there's no other.
+  If its result breaks the rules, the command prints no circles, and exits with 4.
+- Someone whom the old result placed may be left out. They count as having lost.
+- A title has one circle at most.
+- A reader may be moved between books that they rate the same. Members never see the old result, so
+  that does no harm.
+- One more member placed outweighs any loss of rating. Whoever won't read a book can mark it `no`.
 - A reader gains if they're newly placed, or rate their new book above their old one, and loses in
   the opposite cases. Another book with the same rating is neither.
 - A blank isn't a refusal, so a member may be given a book that they didn't vote for.

@@ -3,17 +3,15 @@
 Picks a month's books and divides the members among them together, so that minority tastes get a
 circle too.
 
-The old Python module still turns ballots into ratings, and gives its own result to compare with.
-Starting from that, the command tries adding, dropping and exchanging one title at a time, and
-reassigns the readers by minimum-cost flow after each. It keeps a change that places more members,
-or as many with a higher total rating, or the same on both with fewer readers losing. What it
-promises depends on the size of the club:
+The old Python module, legacy/reading_circles.py, still turns ballots into ratings, and gives its
+own result to compare with. Starting from that, the command tries adding, dropping and exchanging
+one title at a time, and reassigns the readers by minimum-cost flow after each. It keeps a change
+that places more members, or as many with a higher total rating, or the same on both with fewer
+readers losing. What it promises depends on the size of the club:
 - **With at most 12 titles and at most 200 members,** it goes on to try every set of books. No
   result that keeps the rules is better than the one that's printed.
 - **With more titles or more members,** it stops when no single change helps, so a better set of
   books may still exist.
-
-The original module wasn't supplied, so legacy/reading_circles.py stands in for it (see NOTES.md).
 
 ## Running it
 Build it with `stet build`, which needs Python 3.11 or later and a C compiler. Keep the folder

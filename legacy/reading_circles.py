@@ -1,7 +1,4 @@
-"""The community's old way to make reading circles.
-
-This stands in for the original, which didn't come with the spec. See NOTES.md.
-"""
+"""The community's old way to make reading circles."""
 import csv
 import io
 

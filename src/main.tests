@@ -214,6 +214,26 @@ test "the best three of twelve titles are found" with scenarios {
   expect_report(ballots, "--books 3 --min 3 --max 4", report)
 }
 
+test "one more member placed outweighs any loss of rating" with scenarios {
+  ballots = "member,Emma,Dune\nAnn,love,\nBo,love,\nCy,love,\nDee,no,maybe\n"
+  report = """
+    Reading Dune (4)
+      Ann
+      Bo
+      Cy
+      Dee
+
+    Against the old result
+      Members placed: 4 of 4 (was 3)
+      Total rating: 1 (was 9)
+      Readers who gained: 1
+      Readers who lost: 3
+
+    """
+
+  expect_report(ballots, "--books 1 --min 2 --max 4", report)
+}
+
 fn expect_stray_quote(ballots: Str, line: Int) {
   with_ballots(ballots, () => {
     expect run_command("in --books 2 --min 2 --max 4") == CommandResult {
