@@ -91,8 +91,8 @@ that the check ensures those rules, and that no result reaches the report withou
   - The flow and the result are compared with trying every seating, for up to 6 members and 3
     circles.
   - The flow is compared with a separate solver, for 40 members and up to 16 circles. That solver
-    also tries every set of books for up to 12 members and 12 titles, and every single change for
-    up to 40 members and 14 titles.
+    also tries every set of up to 4 books from 12 titles for up to 12 members, and every single
+    change for up to 40 members and 14 titles.
   - The flow has to find moves that run through every one of up to 61 circles.
   - For 200, 300 and 6,000 members, the printed circles are searched for a better seating with the
     same books. Other books aren't tried at those sizes.

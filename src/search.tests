@@ -8,34 +8,42 @@ fn old_and_new(month: Month) -> (Plan, Plan) {
   (old_plan, improve(month, old_plan))
 }
 
+// Trying every set of books would hide a fault in the exchanges, which a larger club relies on.
+fn expect_outcome(month: Month, old_plan: Plan, expected: Plan) {
+  expect exchange_titles(month, old_plan).best == expected
+  expect improve(month, old_plan) == expected
+}
+
 test "the majority's second choice is exchanged for a minority's first" {
   month = month_of(["320", "320", "320", "320", "013", "013"], books: 2, sizes: (2, 4))
-  expect old_and_new(month) == (plan_of("AAAABB"), plan_of("AAAACC"))
+  expect old_module.old_plan(month) == plan_of("AAAABB")
+  expect_outcome(month, plan_of("AAAABB"), plan_of("AAAACC"))
 }
 
 test "a title is added when the old module called off every circle" {
   month = month_of(["31", "x1"], books: 1, sizes: (2, 4))
-  expect old_and_new(month) == (plan_of("--"), plan_of("BB"))
+  expect old_module.old_plan(month) == plan_of("--")
+  expect_outcome(month, plan_of("--"), plan_of("BB"))
 }
 
 test "a title is dropped when its readers would be happier elsewhere" {
   month = month_of(["30", "30", "30", "30"], books: 2, sizes: (2, 4))
-  expect improve(month, plan_of("AABB")) == plan_of("AAAA")
+  expect_outcome(month, plan_of("AABB"), plan_of("AAAA"))
 }
 
 test "a title that was no help is tried again after a later one has come in" {
   month = month_of(["3x1x", "x130", "xxx2", "030x"], books: 2, sizes: (1, 2))
-  expect improve(month, plan_of("CC-B")) == plan_of("ADDA")
+  expect_outcome(month, plan_of("CC-B"), plan_of("ADDA"))
 }
 
 test "nobody is left out to raise the others' ratings" {
   month = month_of(["03", "03", "0x"], books: 1, sizes: (2, 3))
-  expect improve(month, plan_of("AAA")) == plan_of("AAA")
+  expect_outcome(month, plan_of("AAA"), plan_of("AAA"))
 }
 
 test "a tie moves nobody" {
   month = month_of(["222", "222", "222", "222", "222"], books: 2, sizes: (2, 2))
-  expect improve(month, plan_of("-CBBC")) == plan_of("-CBBC")
+  expect_outcome(month, plan_of("-CBBC"), plan_of("-CBBC"))
 }
 
 test "the result keeps the rules, and no other that keeps them is better" (draw: Draw) {
@@ -83,7 +91,8 @@ test "a club is small with up to 12 titles and 200 members" {
 
 // Asks the chairs model about every set of books that's at most one title in and one out away.
 fn expect_no_single_change_helps(month: Month) {
-  (old_plan, plan) = old_and_new(month)
+  old_plan = old_module.old_plan(month)
+  plan = each(exchange_titles(month, old_plan).best, improve(month, old_plan))
   books = model.books_if_allowed(month, plan.seats) else panic("the plan breaks a limit")
   merit = model.merit(month, plan.seats, old_plan.seats)
   expect plan == old_plan or merit > model.merit(month, old_plan.seats, old_plan.seats)
@@ -100,6 +109,10 @@ fn expect_no_single_change_helps(month: Month) {
       if chairs.best_merit(month, others, old_plan.seats) is some(best) { expect merit >= best }
     }
   }
+}
+
+test "no single change would improve a tiny club" (draw: Draw) {
+  expect_no_single_change_helps(draw.month())
 }
 
 test "no single change would improve a club of 40" (draw: Draw) {
