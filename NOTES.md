@@ -1,11 +1,10 @@
 # Notes
 
 ## Open questions
-- **Is a line break at a cell's edge trimmed even if the rest of the cell is a whole ballot?** Taken
-  as no, since rule 8 comes first. In `member,Emma,"` with `Ann,love,no"` on the next line, trimming
-  would make Ann's row a title. So such a cell is refused like one with a line break inside it.
-  If the quote closes sooner, as in `Ann",love,no`, the two lines are a lawful row of four titles.
-  The next ballot is then refused as too short, so only a club of one could lose its member.
+- **Which line is blamed when a list in the past months is short because it's broken off?** If the
+  file ends there, or goes on with a line that's neither a name nor a heading, two of the ticket's
+  rules apply. Taken as the last line or the stray one, since the count may well be right. Any other
+  wrong count is blamed on its heading, unless a name in that list is refused first.
 
 ## What must always hold
 1. No circle is smaller than the minimum or larger than the maximum.
@@ -16,8 +15,15 @@
 6. The result differs from the old one only if the community is better off. That's judged of the
    result as a whole, and not of each move.
 7. With up to 12 titles and 200 members, no result that keeps the rules is better than the one
-   printed. Better means more members placed, then a higher total rating, then fewer who lost.
+   printed. Better means more members placed, then more missed months made up, then a higher total
+   rating, then fewer who lost. Rule 6 goes by that order too.
 8. Two members' rows are never read as one ballot, and no member's row is read as part of a title.
+9. In a club of any size, nobody is left out while a circle whose book they haven't ruled out seats
+   someone with fewer missed months.
+10. Every report that's printed is read back with the same readers, books and people left out,
+    whatever their names.
+11. Without `--past`, nobody has missed a month or read a book, and the report mentions neither.
+12. The file of past months is never written to.
 
 ## Other rules
 - The old module is legacy/reading_circles.py, with its ballots and ratings, and there's no other.
@@ -29,8 +35,10 @@
 - One more member placed outweighs any loss of rating. Whoever won't read a book can mark it `no`.
 - A reader gains if they're newly placed, or rate their new book above their old one, and loses in
   the opposite cases. Another book with the same rating is neither.
-- A blank isn't a refusal, so a member may be given a book that they didn't vote for.
-- Sign-up order gives no right to a seat. When seats are short, they go to the keenest readers.
+- A blank isn't a refusal, so a member may be given a book that they didn't vote for. But it counts
+  as `no`, for the old result too, if any past report has them reading that title.
+- Sign-up order gives no right to a seat. When seats are short, they go to those who have missed the
+  most months, and then to the keenest readers.
 - If changing one title at a time finds one of the best results, that's the one that's printed.
 - The same ballots and options always give the same result.
 - Circles are listed in the ballot's order, and members in sign-up order.
@@ -39,7 +47,9 @@
   Latin and a Cyrillic A, count as different.
 - A line break (LF or CR) inside a cell is refused, on the line where its row starts, before any
   other complaint about that row's cells. One at the start or the end of a cell is trimmed, unless
-  the rest is a whole ballot: a name, and a mark for each title.
+  the rest is a whole ballot: a name, and a mark for each title. Then it's refused too.
+- `member,Emma,"` with `Ann",love,no` on the next line is a lawful row of four titles. The next
+  ballot is then refused as too short, so only a club of one could lose its member that way.
 - A file that can't be split into cells is refused for that first. That's a quote that's never
   closed, text straight after a closing quote, or a cell of more than 131,072 characters.
 - Marks may be in any case, and blank rows are skipped.
@@ -48,3 +58,16 @@
 - A control character in a name or a title is printed as U+FFFD.
 - The old result has the titles whose ratings add up to the most. In sign-up order, each member
   joins their favorite of those with room, and a circle that ends up too small is called off.
+
+## Past months
+- A member's missed months are how many of the latest six reports list them as left out, in either
+  list. A report that doesn't name them is one of the six. The old result knows nothing of them.
+- `Left out again` has those whom the latest report left out too. In the file, it isn't checked
+  against the report before, so the oldest reports can be deleted.
+- Names and titles match by the rule for repeats. Those that match nothing are ignored, but their
+  lines are still checked, so whether a file is accepted doesn't depend on the ballots.
+- A line has to be as the command prints it, and a name is indented by two spaces or more. No report
+  has a count of 0, a number with a sign or a leading zero, a blank name or title, or a second circle
+  for one title, so each is refused on its line.
+- A line of spaces is blank. A byte-order mark may start any line, as when saved reports are joined.
+- A file that isn't UTF-8 can't be read, and exits with 2. The ballots are read and checked first.
