@@ -3,7 +3,7 @@
 // outweigh whole totals, so it doesn't rely on the flow's argument about cycles.
 import graph
 import ./model { Merit }
-import ./month { Book, Month, max_rating }
+import ./month { Book, Month, max_rating, months_counted }
 import ./old_module
 import ./samples { Draw }
 
@@ -43,10 +43,18 @@ fn gain(month: Month, reader: Int, chair: Chair, old_seats: [Book?]) -> Int {
   rating = month.members[reader].ratings[chair.book] else return 0
   old_worth = model.worth(month, old_seats, reader)
 
-  // The total of each part, over all the members, is one digit in this base.
-  base = max_rating * month.members.size + 1
-  parts = [Int(chair.must_be_filled), 1, rating, Int(0 <= old_worth <= rating)]
-  ((parts[0] * base + parts[1]) * base + parts[2]) * base + parts[3]
+  // Each part comes with the most that it can be, so that its total over all the members is one
+  // digit of the sum.
+  parts: List<(Int, Int)> = [
+    (1, 1),
+    (month.members[reader].missed_months, months_counted),
+    (rating, max_rating),
+    (Int(0 <= old_worth <= rating), 1),
+  ]
+
+  var total = Int(chair.must_be_filled)
+  for (part, most) in parts { total = total * (most * month.members.size + 1) + part }
+  total
 }
 
 test "it agrees with trying every seating" (draw: Draw) {

@@ -1,8 +1,9 @@
 // A slow model that tries every way to seat the members. It calls none of the program's code.
 import ./month { Book, Month }
 
-// The members placed, their total rating, and the members who didn't lose. More is better.
-pub type Merit = (Int, Int, Int)
+// The members placed, their missed months, their total rating, and the members who didn't lose.
+// More is better.
+pub type Merit = (Int, Int, Int, Int)
 
 // What a seat is worth to a member, where being left out is below any rating.
 pub fn worth(month: Month, seats: [Book?], reader: Int) -> Int {
@@ -11,18 +12,19 @@ pub fn worth(month: Month, seats: [Book?], reader: Int) -> Int {
 }
 
 pub fn merit(month: Month, seats: [Book?], old_seats: [Book?]) -> Merit {
-  var placed = 0, total = 0, no_worse = 0
+  var placed = 0, made_up = 0, total = 0, no_worse = 0
   for reader in 0..seats.size {
     now = worth(month, seats, reader)
     if now >= 0 {
       placed += 1
+      made_up += month.members[reader].missed_months
       total += now
     }
 
     if now >= worth(month, old_seats, reader) { no_worse += 1 }
   }
 
-  (placed, total, no_worse)
+  (placed, made_up, total, no_worse)
 }
 
 // The best merit for each set of books, in ascending order, that can be read within the limits.

@@ -4,11 +4,16 @@ pub const max_rating = 3
 
 pub type Rating = Int where 0 <= it <= max_rating
 
+// Missed months are counted in this many of the latest reports.
+pub const months_counted = 6
+
+pub type MissedMonths = Int where 0 <= it <= months_counted
+
 pub type Book = Size    // A position in a month's titles.
 pub type Reader = Size  // A position in a month's members.
 
 // There's a rating for each title, which is none if the member ruled that book out.
-pub data Member { name: Text, ratings: List<Rating?> }
+pub data Member { name: Text, ratings: List<Rating?>, missed_months: MissedMonths = 0 }
 
 pub type Positive = Int where it >= 1, "must be at least 1"
 

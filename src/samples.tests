@@ -1,6 +1,6 @@
 // Months and plans for the other tests.
 import random
-import ./month { Book, Limits, Member, Month, Positive, Rating }
+import ./month { Book, Limits, Member, MissedMonths, Month, Positive, Rating }
 import ./plan { Plan }
 
 // A ballot such as "30x" has a rating for each title, or an x for one that's ruled out. The titles
@@ -14,6 +14,15 @@ pub fn month_of(ballots: [Str], books: Positive, sizes: (Positive, Positive)) ->
     }),
     limits: Limits { max_books: books, min_size: sizes.0, max_size: sizes.1 },
   }
+}
+
+// "061" says that the second member has missed six months, and the third one.
+pub fn with_missed(take month: Month, missed: Str) -> Month {
+  for reader, digit in missed.bytes {
+    month.members[reader].missed_months = MissedMonths(digit - '0')
+  }
+
+  month
 }
 
 // "AB-" gives the first member A and the second B, and leaves the third out.
@@ -38,7 +47,7 @@ pub fn numbered_month(
 }
 
 // Stands for a month that's drawn at random.
-pub data Draw { seed: u64 }
+pub data Draw { seed: u64, has_past: Bool }
 
 // A month that's small enough to try every plan of.
 pub fn Draw.month(self) -> Month {
@@ -50,7 +59,8 @@ pub fn Draw.month(self) -> Month {
 
   min_size = rng.between(1, 3)
   sizes = (min_size, min_size + rng.below(3))
-  month_of(ballots.map(ballot => ballot[..]), books: rng.between(1, 3), sizes: sizes)
+  month = month_of(ballots.map(ballot => ballot[..]), books: rng.between(1, 3), sizes: sizes)
+  @with_past(edit rng, month)
 }
 
 // A month of a given size. Some have many ties, and in some most books are ruled out.
@@ -65,7 +75,14 @@ pub fn Draw.club(
   marks = ["0123", "000123xx", "0123xxxx", "03xxxx", "0112xxxxxxxxxxxx"][rng.below(5)]
   var ballots = List<Text>()
   for _ in 0..members { ballots.push(ballot_of(edit rng, marks, titles)) }
-  month_of(ballots.map(ballot => ballot[..]), books, sizes)
+  @with_past(edit rng, month_of(ballots.map(ballot => ballot[..]), books, sizes))
+}
+
+fn Draw.with_past(self, edit rng: random.Rng, take month: Month) -> Month {
+  if not @has_past { return month }
+
+  counts = ["01", "0006", "000112", "0123456"][rng.below(4)]
+  with_missed(month, ballot_of(edit rng, counts, month.members.size))
 }
 
 fn ballot_of(edit rng: random.Rng, marks: Str, title_count: Int) -> Text {

@@ -1,7 +1,7 @@
 import ./chairs
 import ./model
 import ./old_module
-import ./samples { Draw, month_of, plan_of }
+import ./samples { Draw, month_of, plan_of, with_missed }
 
 fn old_and_new(month: Month) -> (Plan, Plan) {
   old_plan = old_module.old_plan(month)
@@ -39,6 +39,16 @@ test "a title that was no help is tried again after a later one has come in" {
 test "nobody is left out to raise the others' ratings" {
   month = month_of(["03", "03", "0x"], books: 1, sizes: (2, 3))
   expect_outcome(month, plan_of("AAA"), plan_of("AAA"))
+}
+
+test "a title is exchanged for the sake of a missed month, even at a lower rating" {
+  month = with_missed(month_of(["30", "3x", "x0"], books: 1, sizes: (2, 2)), "001")
+  expect_outcome(month, plan_of("AA-"), plan_of("B-B"))
+}
+
+test "nobody is left out to make up another's missed months" {
+  month = with_missed(month_of(["0x", "0x", "x3"], books: 1, sizes: (1, 2)), "006")
+  expect_outcome(month, plan_of("--B"), plan_of("AA-"))
 }
 
 test "a tie moves nobody" {

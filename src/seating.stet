@@ -55,11 +55,13 @@ fn edges_for(month: Month, books: [Book], old_plan: Plan) -> List<Edge> {
   claim every edge in result { is_offered(edge, month, books) }
 
   prices = Prices.new(books.size)
+  most_missed = month.members.map(member => member.missed_months).max() else 0
   first_circle = first_member + month.members.size
   var edges = List<Edge>()
   for reader, member in month.members {
     from = first_member + reader
-    edges.push(Edge { from: source, to: from, capacity: 1 })
+    placing_cost = (most_missed - member.missed_months) * prices.missed_month
+    edges.push(Edge { from: source, to: from, capacity: 1, cost: placing_cost })
     old_rating = rating_in(old_plan, month, reader)
     for index, book in books {
       rating = member.ratings[book] else continue
@@ -79,22 +81,28 @@ fn edges_for(month: Month, books: [Book], old_plan: Plan) -> List<Edge> {
 }
 
 // A reader's loss costs 1, and a point of rating much more. A seat beyond a circle's minimum costs
-// most of all, so every circle reaches its minimum if there's any way to.
-data Prices { rating_point: Int, spare_seat: Int }
+// most of all, so every circle reaches its minimum if there's any way to. Placing a member costs as
+// much for each month that they've missed fewer than the unluckiest.
+data Prices { rating_point: Int, missed_month: Int, spare_seat: Int }
 
 // A flow is the cheapest if no cycle of moves improves it, and such a cycle need only enter each
 // circle once. So a price outweighs those below it if it's more than that many of them.
+//
+// A missed month is never traded for a spare seat. That cycle would pass both the source and the
+// sink, and the largest flow leaves no path from one to the other.
 fn Prices.new(circle_count: Size) -> Prices {
   claim result.rating_point > circle_count
   claim every rating: Rating {
     every old_rating: Rating? {
       result.spare_seat > circle_count * result.seat(rating, old_rating)
+        and result.missed_month > circle_count * result.seat(rating, old_rating)
     }
   }
 
   rating_point = circle_count + 1
   dearest_seat = max_rating * rating_point + 1
-  Prices { rating_point, spare_seat: circle_count * dearest_seat + 1 }
+  top_price = circle_count * dearest_seat + 1
+  Prices { rating_point, missed_month: top_price, spare_seat: top_price }
 }
 
 // Someone who loses by being left out has no flow to charge for it. So the 1 is charged on every

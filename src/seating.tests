@@ -1,7 +1,7 @@
 import ./chairs
 import ./model
 import ./old_module
-import ./samples { Draw, month_of, numbered_month, plan_of }
+import ./samples { Draw, month_of, numbered_month, plan_of, with_missed }
 
 test "a reader gives up a favorite to make room for someone with no other choice" {
   month = month_of(["30", "0x"], books: 2, sizes: (1, 1))
@@ -63,7 +63,7 @@ test "with many circles, the flow still finds the best seating" (
 }
 
 // Drawn months seldom need a move that runs through every circle, which is what the prices have to
-// allow for. The next two tests build such moves.
+// allow for. The next tests build such moves.
 
 // A ballot that rules out all but a book and the next one, around a ring.
 fn two_choices(title_count: Int, book: Int, rating: Rating, next_rating: Rating) -> List<Rating?> {
@@ -101,4 +101,23 @@ test "one more point of rating outweighs any number of losses, but an equal tota
   moved = Plan { seats: List.filled_by(circles, reader => some(Book((reader + 1) % circles))) }
   expect seat_readers(month, month.books(), old_plan)
     == if extra_points > 0 { moved } else { old_plan }
+}
+
+test "one more missed month outweighs any loss of rating, but an equal number doesn't" {
+  circles = each(2..=60)
+  (missed, rival_missed) = each((1, 0), (6, 5), (6, 6))
+  var rows = List.filled_by(circles, book => two_choices(circles, book, max_rating, 0))
+  rows[circles - 1][0] = none
+  rows.push(List.filled_by(circles, book => if book == 0 { some(Rating(0)) } else { none }))
+  var month = numbered_month(rows, books: circles, sizes: (1, 1))
+  month.members[circles].missed_months = missed
+  month.members[circles - 1].missed_months = rival_missed
+  for reader in 0..circles - 1 { month.members[reader].missed_months = 6 }
+
+  // The last member can only be placed if everyone moves on, and the one before them drops out.
+  seats = month.books().map(book => some(book))
+  old_plan = Plan { seats: seats + [none] }
+  moved = Plan { seats: seats[1..] + [none, 0] }
+  expect seat_readers(month, month.books(), old_plan)
+    == if missed > rival_missed { moved } else { old_plan }
 }

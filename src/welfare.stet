@@ -30,6 +30,19 @@ pub spec fn readers_placed(plan: Plan, month: Month) -> Int {
   range_list(0, month.members.size).count(reader => worth(plan, month, reader) >= 0)
 }
 
+// The months that a plan makes up to one reader: all that they missed, if it places them.
+pub spec fn made_up_to(plan: Plan, month: Month, reader: Int) -> Int {
+  if worth(plan, month, reader) >= 0 and month.members.get(reader) is some(member) {
+    member.missed_months
+  } else {
+    0
+  }
+}
+
+pub spec fn months_made_up(plan: Plan, month: Month) -> Int {
+  range_list(0, month.members.size).sum(reader => made_up_to(plan, month, reader))
+}
+
 pub spec fn rating_total(plan: Plan, month: Month) -> Int {
   range_list(0, month.members.size).sum(reader => max(worth(plan, month, reader), 0))
 }
@@ -43,11 +56,16 @@ pub spec fn readers_preferring(plan: Plan, other: Plan, month: Month) -> Int {
     .count(reader => worth(plan, month, reader) > worth(other, month, reader))
 }
 
-// The community is better off if more members are placed, or as many with a higher total rating.
+// The community is better off if more members are placed, or as many with more missed months made
+// up, or the same on both with a higher total rating.
 pub spec fn is_better_off(plan: Plan, other: Plan, month: Month) -> Bool {
-  readers_placed(plan, month) > readers_placed(other, month)
-    or (readers_placed(plan, month) == readers_placed(other, month)
-      and rating_total(plan, month) > rating_total(other, month))
+  if readers_placed(plan, month) != readers_placed(other, month) {
+    readers_placed(plan, month) > readers_placed(other, month)
+  } else if months_made_up(plan, month) != months_made_up(other, month) {
+    months_made_up(plan, month) > months_made_up(other, month)
+  } else {
+    rating_total(plan, month) > rating_total(other, month)
+  }
 }
 
 // Of two plans that are as good as each other, the one with fewer losing ranks higher.
