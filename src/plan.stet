@@ -24,3 +24,14 @@ pub fn Plan.keeps_rules(self, month: Month) -> Bool {
     and books.size <= limits.max_books
     and books.all(book => limits.min_size <= @circle_size(book) <= limits.max_size)
 }
+
+// Whether someone is left out who would read the book of a member with fewer missed months.
+pub fn Plan.passes_anyone_over(self, month: Month) -> Bool {
+  any reader, member in month.members {
+    @seats[reader] is none and member.missed_months > 0 and any other, seat in @seats {
+      seat is some(book)
+        and member.would_read(book)
+        and month.members[other].missed_months < member.missed_months
+    }
+  }
+}

@@ -1,5 +1,5 @@
 import ./model
-import ./samples { Draw, month_of, plan_of }
+import ./samples { Draw, month_of, plan_of, with_missed }
 
 fn is_allowed(seats: Str) -> Bool {
   month = month_of(["300", "300", "300", "030", "030", "x30"], books: 2, sizes: (2, 3))
@@ -25,4 +25,10 @@ test "a plan is refused only if it breaks a limit" (draw: Draw) {
   for seats in model.every_seating(month) {
     expect Plan { seats }.keeps_rules(month) == (model.books_if_allowed(month, seats) is not none)
   }
+}
+
+test "a member is passed over only for someone with fewer missed months, and a book they'd read" {
+  month = with_missed(month_of(["33", "0x", "33"], books: 2, sizes: (1, 2)), "122")
+  expect plan_of(each("A-B", "BA-", "A--")).passes_anyone_over(month)
+  expect not plan_of(each("B-A", "-A-", "AAB", "---")).passes_anyone_over(month)
 }

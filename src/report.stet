@@ -4,10 +4,13 @@ import ./month { Month, Reader }
 import ./plan { Plan }
 import ./roster { Circle, Roster }
 import ./score { Score }
-import ./welfare { is_better_off, is_readable, rating_total, readers_placed, readers_preferring }
+import ./welfare {
+  is_better_off, is_fair, is_readable, rating_total, readers_placed, readers_preferring,
+}
 
 pub fn text(plan: Plan, month: Month, old_plan: Plan) -> Text {
   proved require plan.keeps_rules(month)
+  proved require is_fair(plan, month)
   proved require plan.placed() >= old_plan.placed()
   proved require old_plan.keeps_rules(month)
   proved require plan == old_plan or is_better_off(plan, old_plan, month)

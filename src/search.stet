@@ -6,7 +6,7 @@ import ./plan { Plan }
 import ./score { Score, describes }
 import ./seating
 import ./welfare {
-  is_readable, no_gain_no_higher_rank, ranks_above, reads_only, worth, is_better_off,
+  is_fair, is_readable, no_gain_no_higher_rank, ranks_above, reads_only, worth, is_better_off,
   lawful_is_readable, placed_is_readers_placed, readers_preferring, somebody_gains,
 }
 
@@ -67,6 +67,7 @@ pub fn improve(month: Month, old_plan: Plan) -> Plan {
   proved require old_plan.keeps_rules(month)
   claim result.keeps_rules(month)
   claim result.placed() >= old_plan.placed()
+  claim is_fair(result, month)
 
   // Nobody is moved unless the community is better off. That's judged from the ballots alone, so a
   // slip in `Score.of` or `beats` would show.
@@ -94,6 +95,9 @@ pub fn improve(month: Month, old_plan: Plan) -> Plan {
   if month.titles.size <= max_small_titles and month.members.size <= max_small_members {
     search.try_each(book_sets(month))
   }
+
+  // The best seating for any books passes nobody over, but the flow isn't proved to find it.
+  if search.best.passes_anyone_over(month) { panic("the flow gave a seat out of turn") }
 
   // The search keeps the rules, so the ballots give each of its seats a worth.
   proof lawful_is_readable(search.best, month)

@@ -136,3 +136,18 @@ test "no single change would help when seats are short" (draw: Draw) {
 test "no single change would help when there are too few members for every book" (draw: Draw) {
   expect_no_single_change_helps(draw.club(members: 20, titles: 12, books: 8, sizes: (4, 6)))
 }
+
+test "nobody is passed over in a club that's too large to try every set of books" (seed: u64) {
+  (members, titles) = each((30, 13), (201, 4))
+  draw = Draw { seed, has_past: true }
+  month = draw.club(members: members, titles: titles, books: 3, sizes: (2, members / 5))
+  seats = old_and_new(month).1.seats
+  for waiting, member in month.members {
+    if seats[waiting] is not none { continue }
+    for seated, seat in seats {
+      if seat is some(book) and member.ratings[book] is not none {
+        expect month.members[seated].missed_months >= member.missed_months
+      }
+    }
+  }
+}

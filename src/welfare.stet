@@ -75,6 +75,22 @@ pub spec fn ranks_above(plan: Plan, other: Plan, month: Month, old_plan: Plan) -
       and readers_preferring(old_plan, plan, month) < readers_preferring(old_plan, other, month))
 }
 
+// Nobody is left out while a book that they haven't ruled out goes to someone with fewer missed
+// months.
+pub spec fn is_fair(plan: Plan, month: Month) -> Bool {
+  every waiting, member in month.members {
+    every seated, rival in month.members {
+      if plan.seats.get(waiting) is some(none)
+          and plan.seats.get(seated) is some(some(book))
+          and member.ratings.get(book) is some(some(_)) {
+        rival.missed_months >= member.missed_months
+      } else {
+        true
+      }
+    }
+  }
+}
+
 pub proof fn placed_is_readers_placed(plan: Plan, month: Month) {
   claim if is_readable(plan, month) {
     plan.seats.count(seat => seat is not none) == readers_placed(plan, month)
