@@ -3,6 +3,7 @@
 import unicode
 import ./month { Book, Limits, Member, Month, Reader }
 import ./plan { Plan }
+import ./spelling
 
 pub data Ballots { titles: List<Text>, members: List<Member> }
 pub data BadBallots { message: Text }
@@ -45,30 +46,17 @@ fn check_names(titles: [Text], names: [Text]) {
   }
 }
 
-fn first_blank(names: [Text]) -> Size? { names.find_where(name => visible_key(name).is_empty()) }
+fn first_blank(names: [Text]) -> Size? {
+  names.find_where(name => spelling.visible_key(name).is_empty())
+}
 
 fn first_repeat(names: [Text]) -> Text? {
   var seen = Set<Text>()
   for name in names {
-    if not seen.add(visible_key(name)) { return name }
+    if not seen.add(spelling.visible_key(name)) { return name }
   }
 
   none
-}
-
-// What's left of a name without its case, its extra spaces and the characters that can't be read.
-fn visible_key(name: Str) -> Text {
-  var visible = ""
-  for char in name.chars {
-    if is_legible(char) { visible.push_char(char) }
-  }
-
-  unicode.name_key(unicode.words(visible).join(" "))
-}
-
-// The report prints every control character as U+FFFD, so neither can tell two names apart.
-fn is_legible(char: Char) -> Bool {
-  not (char.is_unsafe_to_print() or char == '\u{fffd}' or unicode.is_default_ignorable(char))
 }
 
 // The result that the old module would have announced.
