@@ -13,15 +13,20 @@ pub type Book = Size    // A position in a month's titles.
 pub type Reader = Size  // A position in a month's members.
 
 // There's a rating for each title, which is none if the member ruled that book out.
-pub data Member { name: Text, ratings: List<Rating?>, missed_months: MissedMonths = 0 }
+pub data Member {
+  name: Text,
+  ratings: List<Rating?>,
+  missed_months: MissedMonths = 0,
+  missed_last_month: Bool = false,
+}
 
 pub type Positive = Int where it >= 1, "must be at least 1"
 
 pub data Limits { max_books: Positive, min_size: Positive, max_size: Positive }
   where min_size <= max_size
 
-// The members are in sign-up order.
-pub data Month { titles: List<Text>, members: List<Member>, limits: Limits }
+// The members are in sign-up order. A month has a past if `--past` was given, even an empty one.
+pub data Month { titles: List<Text>, members: List<Member>, limits: Limits, has_past: Bool = false }
   where every member in members { member.ratings.size == titles.size }
 
 pub fn Member.would_read(self, book: Book) -> Bool {
