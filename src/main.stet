@@ -1,11 +1,13 @@
-// circles BALLOTS --books N --min N --max N
+// circles BALLOTS --books N --min N --max N [--past FILE]
 //
 // The old Python module reads the ballots and gives its own result, which this then improves on.
 import cli
 import io
 import system
+import ./archive { BadPast }
 import ./month { Limits, Positive }
 import ./old_module { BadBallots, BrokenRules }
+import ./past
 import ./report
 import ./search
 
@@ -15,10 +17,15 @@ data Options {
   books: Positive,     // pick at most N books
   min_size: Positive,  // a circle has at least N readers
   max_size: Positive,  // a circle has at most N readers
+  past: cli.File?,     // the reports of earlier months, oldest first
 } where min_size <= max_size, "--min is above --max"
 
 Options is cli.Cli {
-  ballots as "BALLOTS", books as "--books N", min_size as "--min N", max_size as "--max N"
+  ballots as "BALLOTS",
+  books as "--books N",
+  min_size as "--min N",
+  max_size as "--max N",
+  past as "--past FILE"
 }
 
 fn run(options: Options) -> Text {
@@ -30,7 +37,24 @@ fn run(options: Options) -> Text {
   }
 
   claim before report.text(_, reported, _) {
-    any old_module.read_month(_, _) returned answer { answer == reported }
+    if options.past is none {
+      any old_module.read_month(_, _) returned answer { answer == reported }
+    } else {
+      any past.remember(_, _) returned answer { answer == reported }
+    }
+  }
+
+  // Only the reports in the user's file change those ballots.
+  claim before past.remember(cast, _) {
+    any old_module.read_month(_, _) returned answer { answer == cast }
+  }
+
+  claim before past.remember(_, reports) {
+    any archive.read_reports(_) returned answer { answer == reports }
+  }
+
+  claim before archive.read_reports(text) {
+    last io.read_text(_, _) returned contents and contents == text
   }
 
   claim before old_module.read_month(ballots, _) {
@@ -55,7 +79,11 @@ fn run(options: Options) -> Text {
     max_size: options.max_size,
   }
 
-  month = old_module.read_month(io.read_text(options.ballots.path()), limits)
+  var month = old_module.read_month(io.read_text(options.ballots.path()), limits)
+  if options.past is some(file) {
+    month = past.remember(month, archive.read_reports(io.read_text(file.path())))
+  }
+
   old_plan = old_module.old_plan(month)
   report.text(search.improve(month, old_plan), month, old_plan)
 }
@@ -77,6 +105,8 @@ fn main() -> u8 {
   text = run(options) catch failure {
     return match failure {
       BadBallots(e) => io.report(1, "circles: {system.unquoted_line(e.message)}")
+      BadPast(e) =>
+        io.report(1, "circles: past months, line {e.line}: {system.unquoted_line(e.message)}")
       io.Error(e) => io.report(2, "circles: {e}")
       BrokenRules(_) => io.report(4, "circles: the old module's result breaks the circles' rules")
     }

@@ -5,7 +5,8 @@ import ./plan { Plan }
 import ./roster { Circle, Roster }
 import ./score { Score }
 import ./welfare {
-  is_better_off, is_fair, is_readable, rating_total, readers_placed, readers_preferring,
+  is_better_off, is_fair, is_readable, months_made_up, rating_total, readers_placed,
+  readers_preferring,
 }
 
 pub fn text(plan: Plan, month: Month, old_plan: Plan) -> Text {
@@ -26,8 +27,13 @@ pub fn text(plan: Plan, month: Month, old_plan: Plan) -> Text {
 pub spec fn true_lists(roster: Roster, month: Month) -> [u8] {
   circles = roster.circles.flat_map(circle => true_circle(circle, month))
   placed = if roster.circles.is_empty() { "No circle could be formed.\n\n".bytes } else { circles }
-  if roster.left_out.is_empty() { return placed }
-  placed + true_list("Left out", roster.left_out, month)
+  placed
+    + true_list_if_any("Left out", roster.left_out, month)
+    + true_list_if_any("Left out again", roster.left_out_again, month)
+}
+
+spec fn true_list_if_any(heading: [u8], readers: [Reader], month: Month) -> [u8] {
+  if readers.is_empty() { [] } else { true_list(heading, readers, month) }
 }
 
 spec fn true_circle(circle: Circle, month: Month) -> [u8] {
@@ -61,6 +67,10 @@ fn lists(roster: Roster, month: Month) -> Text {
 
   if roster.circles.is_empty() { lines.add("No circle could be formed.\n\n") }
   if not roster.left_out.is_empty() { lines.add(listing("Left out", roster.left_out, month)) }
+  if not roster.left_out_again.is_empty() {
+    lines.add(listing("Left out again", roster.left_out_again, month))
+  }
+
   lines
 }
 
@@ -90,9 +100,16 @@ pub spec fn true_comparison(plan: Plan, month: Month, old_plan: Plan) -> [u8] {
   "Against the old result\n".bytes
     + "  Members placed: {readers_placed(plan, month)} of {month.members.size}".bytes
     + " (was {readers_placed(old_plan, month)})\n".bytes
+    + true_made_up(plan, month, old_plan)
     + "  Total rating: {rating_total(plan, month)} (was {rating_total(old_plan, month)})\n".bytes
     + "  Readers who gained: {readers_preferring(plan, old_plan, month)}\n".bytes
     + "  Readers who lost: {readers_preferring(old_plan, plan, month)}\n".bytes
+}
+
+spec fn true_made_up(plan: Plan, month: Month, old_plan: Plan) -> [u8] {
+  if not month.has_past { return [] }
+  "  Missed months made up: {months_made_up(plan, month)}".bytes
+    + " (was {months_made_up(old_plan, month)})\n".bytes
 }
 
 fn comparison(plan: Plan, month: Month, old_plan: Plan) -> Text {
@@ -102,12 +119,16 @@ fn comparison(plan: Plan, month: Month, old_plan: Plan) -> Text {
   before = Score.of(old_plan, month, old_plan)
   after = Score.of(plan, month, old_plan)
 
-  """
-    Against the old result
-      Members placed: {after.placed} of {month.members.size} (was {before.placed})
-      Total rating: {after.total_rating} (was {before.total_rating})
-      Readers who gained: {after.gained}
-      Readers who lost: {after.lost}
+  made_up = if month.has_past {
+    "  Missed months made up: {after.made_up} (was {before.made_up})\n"
+  } else {
+    ""
+  }
 
-    """
+  "Against the old result\n"
+    + "  Members placed: {after.placed} of {month.members.size} (was {before.placed})\n"
+    + made_up
+    + "  Total rating: {after.total_rating} (was {before.total_rating})\n"
+    + "  Readers who gained: {after.gained}\n"
+    + "  Readers who lost: {after.lost}\n"
 }

@@ -1,9 +1,14 @@
-// A plan as it's announced: a list of readers for each circle, and a list of those left out.
+// A plan as it's announced: a list of readers for each circle, and two of those left out.
 import ./month { Book, Month, Reader }
 import ./plan { Plan }
 
 pub data Circle { book: Book, readers: List<Reader> }
-pub type Roster { pub readonly circles: List<Circle>, pub readonly left_out: List<Reader> }
+
+pub type Roster {
+  pub readonly circles: List<Circle>,
+  pub readonly left_out: List<Reader>,
+  pub readonly left_out_again: List<Reader>,
+}
 
 // These claims state the rules afresh, for the lists that get printed, so they'd fail if
 // `keeps_rules` let something through.
@@ -24,17 +29,24 @@ pub fn Roster.of(plan: Plan, month: Month) -> Roster {
   claim every reader in 0..month.members.size {
     result.circles.sum(circle => circle.readers.count(listed => listed == reader))
         + result.left_out.count(listed => listed == reader)
+        + result.left_out_again.count(listed => listed == reader)
       == 1
   }
 
-  claim result.left_out.size == month.members.size - plan.placed()
+  claim result.left_out.size + result.left_out_again.size == month.members.size - plan.placed()
 
   // The lists are the plan's, which is what the gains and losses are counted from.
   claim every circle in result.circles {
     every reader in circle.readers { plan.seats[reader] == circle.book }
   }
 
-  claim every reader in result.left_out { plan.seats[reader] is none }
+  claim every reader in result.left_out {
+    plan.seats[reader] is none and not month.members[reader].missed_last_month
+  }
+
+  claim every reader in result.left_out_again {
+    plan.seats[reader] is none and month.members[reader].missed_last_month
+  }
 
   // There aren't too many books, and none is picked twice.
   claim result.circles.size <= month.limits.max_books
@@ -64,7 +76,12 @@ pub fn Roster.of(plan: Plan, month: Month) -> Roster {
     circles.push(Circle { book, readers: holders(plan.seats, book) })
   }
 
-  Roster { circles, left_out: holders(plan.seats, none) }
+  unplaced = holders(plan.seats, none)
+  Roster {
+    circles,
+    left_out: unplaced.filter(reader => not month.members[reader].missed_last_month),
+    left_out_again: unplaced.filter(reader => month.members[reader].missed_last_month),
+  }
 }
 
 fn holders(seats: [Book?], wanted: Book?) -> List<Reader> {
