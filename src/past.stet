@@ -8,16 +8,26 @@ pub fn remember(month: Month, reports: [PastReport]) -> Month {
   claim result.has_past and result.titles == month.titles and result.limits == month.limits
   claim result.members.size == month.members.size
   claim every reader, member in month.members {
-    is_remembered(result.members[reader], member, month.titles, reports)
+    is_remembered(
+      result.members[reader],
+      member,
+      month.titles.map(title => visible_key(title)),
+      reports,
+    )
   }
 
-  titles = month.titles.map(title => visible_key(title))
-  members = month.members.map(member => remember_member(member, titles, reports))
+  title_keys = month.titles.map(title => visible_key(title))
+  members = month.members.map(member => remember_member(member, title_keys, reports))
   Month { titles: month.titles, members, limits: month.limits, has_past: true }
 }
 
 // What has to become of the ballot that a member cast.
-spec fn is_remembered(member: Member, cast: Member, titles: [Text], reports: [PastReport]) -> Bool {
+spec fn is_remembered(
+  member: Member,
+  cast: Member,
+  title_keys: [Text],
+  reports: [PastReport],
+) -> Bool {
   name = visible_key(cast.name)
   latest_six = reports[max(reports.size - 6, 0)..]
 
@@ -26,9 +36,9 @@ spec fn is_remembered(member: Member, cast: Member, titles: [Text], reports: [Pa
     and member.missed_last_month
       == (reports.last() is some(latest) and latest.seats.get(name) is some(none))
     and member.ratings.size == cast.ratings.size
-    and every book, title in titles {
+    and every book, title in title_keys {
       if cast.ratings.get(book) == some(some(0))
-          and reports.any(report => report.seats.get(name) == some(some(visible_key(title)))) {
+          and reports.any(report => report.seats.get(name) == some(some(title))) {
         member.ratings.get(book) is some(none)
       } else {
         member.ratings.get(book) == cast.ratings.get(book)
@@ -37,6 +47,9 @@ spec fn is_remembered(member: Member, cast: Member, titles: [Text], reports: [Pa
 }
 
 fn remember_member(member: Member, title_keys: [Text], reports: [PastReport]) -> Member {
+  proved require title_keys.size == member.ratings.size
+  claim is_remembered(result, member, title_keys, reports)
+
   name = visible_key(member.name)
   titles_read = reports.filter_map(report => report.seats.get(name) else none)
   missed = reports.last_items(months_counted).count(report => is_left_out(name, report))

@@ -1,5 +1,6 @@
 // Who reads what, and the rules that it has to keep.
 import ./month { Book, Month }
+import ./welfare { is_fair }
 
 // Each member's book, in sign-up order, or none if they're left out.
 pub data Plan { seats: List<Book?> }
@@ -27,6 +28,8 @@ pub fn Plan.keeps_rules(self, month: Month) -> Bool {
 
 // Whether someone is left out who would read the book of a member with fewer missed months.
 pub fn Plan.passes_anyone_over(self, month: Month) -> Bool {
+  claim result == not is_fair(self, month)
+
   any reader, member in month.members {
     @seats[reader] is none and member.missed_months > 0 and any other, seat in @seats {
       seat is some(book)

@@ -77,11 +77,15 @@ pub fn Roster.of(plan: Plan, month: Month) -> Roster {
   }
 
   unplaced = holders(plan.seats, none)
-  Roster {
-    circles,
-    left_out: unplaced.filter(reader => not month.members[reader].missed_last_month),
-    left_out_again: unplaced.filter(reader => month.members[reader].missed_last_month),
-  }
+  left_out = unplaced.filter(reader => not month.members[reader].missed_last_month)
+  left_out_again = unplaced.filter(reader => month.members[reader].missed_last_month)
+  proof split_keeps_size(unplaced, reader => month.members.get(reader)?.missed_last_month == true)
+  Roster { circles, left_out, left_out_again }
+}
+
+proof fn split_keeps_size(readers: [Reader], passes: fn(Reader) -> Bool) {
+  claim readers.filter(reader => not passes(reader)).size + readers.filter(passes).size
+    == readers.size
 }
 
 fn holders(seats: [Book?], wanted: Book?) -> List<Reader> {
