@@ -6,8 +6,9 @@ circle too.
 The old Python module, legacy/reading_circles.py, still turns ballots into ratings, and gives its
 own result to compare with. Starting from that, the command tries adding, dropping and exchanging
 one title at a time, and reassigns the readers by minimum-cost flow after each. It keeps a change
-that places more members, or as many with a higher total rating, or the same on both with fewer
-readers losing. What it promises depends on the size of the club:
+that gives a better result: the most members placed, then the most missed months made up, then the
+highest total rating, and then the fewest readers losing. What it promises depends on the size of
+the club:
 - **With at most 12 titles and at most 200 members,** it goes on to try every set of books. No
   result that keeps the rules is better than the one that's printed.
 - **With more titles or more members,** it stops when no single change helps, so a better set of
@@ -46,48 +47,89 @@ cell with a line break inside it is refused, since that's how stray quotes swall
     Ann,love,like,
     Gus,no,maybe,love
 
-It exits with 1 for a mistake in the ballots, 2 for a wrong option or a file that can't be read, 3
-if output was lost, and 4 if the old module's result breaks the rules. It exits with 101 if that
-module crashes, or returns something impossible such as a rating off the scale.
+It exits with 1 for a mistake in the ballots or the past months, 2 for a wrong option or a file that
+can't be read, 3 if output was lost, and 4 if the old module's result breaks the rules. It exits
+with 101 if that module crashes, or returns something impossible such as a rating off the scale.
 
 The slowest month that was tried with 12 titles and 200 members took 0.3 seconds on four cores, and
 1.1 on one. On four cores, picking 60 of 100 titles for 500 members has taken up to 17 seconds, and
 110 of 150 for 1,000 members up to 83. It was slowest when a few titles had most of the votes.
+`--past` can double those times. With ten years of reports, 12 titles and 200 members took at most
+0.7 seconds on four cores, and 2.2 on one.
+
+## The monthly routine
+`--past FILE` remembers earlier months, so that the same people aren't always left out. The file
+holds the command's own reports, oldest first. Start it once, empty or with any reports you've kept:
+
+    $ touch past.txt
+
+Then each month:
+1. Make the report. The command never changes past.txt, so you can do this as often as you like.
+
+       $ tmp/main ballots.csv --books 2 --min 2 --max 4 --past past.txt > report.txt
+
+2. Read report.txt, and announce the circles.
+3. Once they're final, add the report to the file. Do that only once, or the month counts twice.
+
+       $ cat report.txt >> past.txt
+
+To record a late swap, move the names in past.txt, each indented by two spaces. Keep the count in
+each heading right, and take out the heading of a list that's now empty. The closing figures can
+stay as they are. If you slip, the next run says which line is wrong.
+
+With `--past`:
+- **Missed months come before ratings.** A member's missed months are how many of the latest six
+  reports left them out, and placing them makes those up. That may change the books, and lower the
+  total rating. Nobody is left out while a circle whose book they haven't ruled out seats someone
+  with fewer missed months.
+- **A blank counts as `no` for a book that the member has read,** however long ago. Any mark stands.
+- **The report** lists those who were left out last month too under `Left out again`, and has a
+  line such as `Missed months made up: 3 (was 1)`. The old result doesn't try to make any up.
+
+Names and titles are matched without regard to case, extra spaces or invisible characters. Any other
+change of spelling makes a new member or book.
 
 ## What's proved, checked and tested
 **Checked on every run.** Each circle is within its minimum and maximum size, and there are no more
 books than were asked for. The old module's result is also checked for a book that a reader ruled
 out. Neither the Python nor the flow algorithm is proved, so their answers are checked. It's proved
-that the check ensures those rules, and that no result reaches the report without passing it.
+that the check ensures those rules, and that no result reaches the report without passing it. The
+same goes for a second check: that nobody is left out while a circle whose book they haven't ruled
+out seats someone with fewer missed months.
 
 **Proved,** for any run that finishes, from the ratings that the Python gives:
-- The search is given every ballot that the Python read, and the limits in the options.
+- The search is given every ballot that the Python read, and the limits in the options. Without
+  `--past`, the ballots are unchanged.
+- With `--past`, each member's missed months, and whether they missed the last, are as the reports
+  say. A blank becomes `no` just where a report has them reading that title, and no other mark
+  changes. Reading the reports from the file, and matching names and titles, are only tested.
 - In the report, each member appears exactly once, under their own book's title or as left out, and
   no book has two circles. A member here is a row, and a book a column. Refusing two with the same
-  name is only tested.
+  name is only tested. Those left out are under `Left out again` just if they missed last month.
 - Whatever the flow does, it gives nobody a book that they ruled out.
 - The new result never places fewer members than the old one, which is exactly what the old module
   answered.
-- It differs from the old one only if it places more members, or as many with a higher total rating.
-  If anyone loses, someone gains.
-- The figures at the end of the report are right, including who gained and lost. They're compared
-  with definitions in src/welfare.stet, which share no code with the search.
+- It differs from the old one only if it places more members, or as many with more missed months
+  made up, or the same on both with a higher total rating. If anyone loses, someone gains.
+- The figures at the end of the report are right, including who gained and lost and the missed
+  months made up. They're compared with definitions in src/welfare.stet, which share no code with
+  the search.
 - The exchanges stop only when the flow has no better seating for the same books, or with one title
   added, dropped or exchanged. Their result is printed, unless the club is small and a better one
   is found.
 - With up to 12 titles and 200 members, the flow has no better seating for any set of books within
   `--books`. Both this and the last include the sets that the search skips, assuming that the flow
   wouldn't have crashed on them. That the flow's seating is the best is only tested.
-- A point of rating costs the flow more than one loss in each circle, and a seat beyond a circle's
-  minimum costs more than one seat in each circle, for any number of circles. That the flow is
-  built rightly from those prices is only tested. Above 37,836 circles they don't fit the flow's
-  32 bits, and the command would crash.
+- A point of rating costs the flow more than one loss in each circle, and a missed month or a seat
+  beyond a circle's minimum costs more than one seat in each circle, for any number of circles. That
+  the flow is built rightly from those prices is only tested. Above 37,836 circles, or 15,446 if
+  someone has missed six months, they don't fit the flow's 32 bits, and the command would crash.
 - No name or title can add a line to a list, and a report counts as a success only if all of it was
   written.
 
 **Only tested.**
 - The flow finds the best seating for its books. So a small club's result is the best that there is,
-  and no single change would improve a larger one's.
+  and no single change would improve a larger one's. These are tried with and without missed months.
   - The flow and the result are compared with trying every seating, for up to 6 members and 3
     circles.
   - The flow is compared with a separate solver, for 40 members and up to 16 circles. That solver
@@ -96,8 +138,12 @@ that the check ensures those rules, and that no result reaches the report withou
   - The flow has to find moves that run through every one of up to 61 circles.
   - For 200, 300 and 6,000 members, the printed circles are searched for a better seating with the
     same books. Other books aren't tried at those sizes.
-- The search finishes, gives the same result on one core as on several, and never fails its check.
-  The check refuses no lawful plan.
+- The search finishes, gives the same result on one core as on several, and never fails its checks.
+  The checks refuse no lawful plan.
 - Reading the options and the ballots, and refusing blank or repeated names.
 - No ballot is lost to stray quotes. Two are tried at every pair of places in a small file.
+- Every report is read back with the same readers, books and people left out. That's tried with
+  drawn names, names that look like the report's own lines, and every mark, space, symbol and
+  control character.
+- Mistakes in the past months are refused, on the right line.
 - The old module's own result.
