@@ -22,8 +22,7 @@
    someone with fewer missed months.
 10. Every report that's printed is read back with the same readers, books and people left out,
     whatever their names.
-11. Without `--past`, nobody has missed a month or read a book, and the report mentions neither.
-12. The file of past months is never written to.
+11. The file of past months is never written to.
 
 ## Other rules
 - The old module is legacy/reading_circles.py, with its ballots and ratings, and there's no other.
@@ -67,7 +66,7 @@
 - Names and titles match by the rule for repeats. Those that match nothing are ignored, but their
   lines are still checked, so whether a file is accepted doesn't depend on the ballots.
 - A line has to be as the command prints it, and a name is indented by two spaces or more. No report
-  has a count of 0, a number with a sign or a leading zero, a blank name or title, or a second circle
-  for one title, so each is refused on its line.
+  has a count of 0, a number with a sign or a leading zero, a blank name or title, or a second
+  circle for one title, so each is refused on its line.
 - A line of spaces is blank. A byte-order mark may start any line, as when saved reports are joined.
 - A file that isn't UTF-8 can't be read, and exits with 2. The ballots are read and checked first.

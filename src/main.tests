@@ -436,7 +436,8 @@ test "past names and titles match however they're typed, and may look like headi
     with scenarios {
   ballots = "member,Dune (1965)\nBo,\nCy,love\nAnn Lee,maybe\nLeft out (1),\n"
   lists = [
-    "\u{feff}No circle could be formed.\n\nLeft out (4)\n  Bo\n  Left out (1)\n  Zed\n  ann  LEE\n\n",
+    "\u{feff}No circle could be formed.\n\n"
+      + "Left out (4)\n  Bo\n  Left out (1)\n  Zed\n  ann  LEE\n\n",
     "Reading DUNE (1965) (2)\n  Bo\n  Zed\n\nLeft out again (2)\n  Left out (1)\n  ann  LEE\n\n",
   ]
 

@@ -18,7 +18,8 @@ done
 # Six groups of eight take turns. In months 7 and 8 everyone has missed one of the latest six, so
 # ratings decide, and the least keen miss both. The last group's second turn then falls next year.
 sed -n '/^Left out/,/^$/s/^  //p' past.txt | sort | uniq -c |
-  awk '{ members[$1]++ } END { for (n in members) print n " missed by " members[n] }' | sort > spread
+  awk '{ members[$1]++ } END { for (n in members) print n " missed by " members[n] }' |
+  sort > spread
 diff - spread <<END
 1 missed by 8
 2 missed by 32
