@@ -1,28 +1,32 @@
 # Notes
 
 ## Open questions
-- **Which line is blamed when a list in the past months is short because it's broken off?** If the
-  file ends there, or goes on with a line that's neither a name nor a heading, two of the ticket's
-  rules apply. Taken as the last line or the stray one, since the count may well be right. Any other
-  wrong count is blamed on its heading, unless a name in that list is refused first.
+- **May `--include` place fewer members than the old result?** The ticket lets the rating and the
+  missed months made up fall, but doesn't name the members placed, and SPEC.md says never. Taken as
+  no: rule 4 stands, and the command exits with 5 and gives both counts. So a book can be refused
+  though enough members would read it.
 
 ## What must always hold
 1. No circle is smaller than the minimum or larger than the maximum.
 2. Nobody is given a book that they ruled out.
 3. Each member appears exactly once, in a circle or among those left out.
-4. The new result never places fewer members than the old one.
+4. The new result never places fewer members than the old one, even with `--include`.
 5. No more books are picked than were asked for, and none is picked twice.
 6. The result differs from the old one only if the community is better off. That's judged of the
-   result as a whole, and not of each move.
+   result as a whole, and not of each move. It doesn't apply if the old result lacks the book that
+   `--include` names.
 7. With up to 12 titles and 200 members, no result that keeps the rules is better than the one
    printed. Better means more members placed, then more missed months made up, then a higher total
-   rating, then fewer who lost. Rule 6 goes by that order too.
+   rating, then fewer who lost. Rule 6 goes by that order too. With `--include`, only the
+   results that have that book count.
 8. Two members' rows are never read as one ballot, and no member's row is read as part of a title.
 9. In a club of any size, nobody is left out while a circle whose book they haven't ruled out seats
    someone with fewer missed months.
 10. Every report that's printed is read back with the same readers, books and people left out,
     whatever their names.
 11. The file of past months is never written to.
+12. Every report that's printed with `--include` has a circle for that book.
+13. Naming a book that would have been picked anyway changes nothing in the report.
 
 ## Other rules
 - The old module is legacy/reading_circles.py, with its ballots and ratings, and there's no other.
@@ -68,5 +72,13 @@
 - A line has to be as the command prints it, and a name is indented by two spaces or more. No report
   has a count of 0, a number with a sign or a leading zero, a blank name or title, or a second
   circle for one title, so each is refused on its line.
+- If a list is short because the file ends, or a stray line follows, the last line or the stray one
+  is blamed. Any other wrong count is blamed on its heading, unless a name in it is refused first.
 - A line of spaces is blank. A byte-order mark may start any line, as when saved reports are joined.
 - A file that isn't UTF-8 can't be read, and exits with 2. The ballots are read and checked first.
+
+## A book that has to be read
+- Those who would read it are those who haven't ruled it out, so a blank counts, unless `--past` has
+  made it a `no`.
+- A title that matches nothing is refused before the old result is worked out. An old result that
+  breaks the rules exits with 4, even if the book could have no circle.
