@@ -14,10 +14,29 @@ import ./welfare {
 const max_small_titles = 12
 const max_small_members = 200
 
-type Search { month: Month, old_plan: Plan, best: Plan, best_score: Score }
-  claim @best.keeps_rules(@month)
+// If a book is required, only the plans that have a circle for it count.
+type Search { month: Month, old_plan: Plan, required: Book?, best: Plan, best_score: Score }
+  claim @best.keeps_rules(@month) and has_circle(@best, @required)
   claim describes(@best_score, @best, @month, @old_plan)
-  claim @best == @old_plan or is_better_off(@best, @old_plan, @month)
+  claim if has_circle(@old_plan, @required) {
+    @best == @old_plan or is_better_off(@best, @old_plan, @month)
+  }
+
+pub data NoCircle { title: Text, obstacle: Obstacle }
+
+pub type Obstacle =
+  | too_few_readers(willing: Size, min_size: Int)
+  | fewer_placed(placed: Size, was: Size)
+
+pub spec fn has_circle(plan: Plan, required: Book?) -> Bool {
+  required is none or plan.seats.has(required)
+}
+
+pub spec fn has_required(books: [Book], required: Book?) -> Bool {
+  if required is some(book) { books.has(book) } else { true }
+}
+
+spec fn is_small(month: Month) -> Bool { month.titles.size <= 12 and month.members.size <= 200 }
 
 // The flow has no seating for these books that ranks above `plan`.
 pub spec fn flow_cannot_beat(plan: Plan, books: [Book], month: Month, old_plan: Plan) -> Bool {
@@ -29,11 +48,18 @@ pub spec fn flow_cannot_beat(plan: Plan, books: [Book], month: Month, old_plan: 
 }
 
 // The flow can't beat `plan` once `incoming` has joined its books, whichever book makes way for it.
-// Either may be none.
-pub spec fn no_exchange_helps(plan: Plan, incoming: Book?, month: Month, old_plan: Plan) -> Bool {
+// Either may be none, and a required book never makes way.
+pub spec fn no_exchange_helps(
+  plan: Plan,
+  incoming: Book?,
+  required: Book?,
+  month: Month,
+  old_plan: Plan,
+) -> Bool {
   every outgoing: Book? {
     every books: List<Book> {
-      if is_exchange(books, plan.books(month), incoming, outgoing, month) {
+      if is_exchange(books, plan.books(month), incoming, outgoing, month)
+          and has_required(books, required) {
         flow_cannot_beat(plan, books, month, old_plan)
       } else {
         true
@@ -79,19 +105,81 @@ pub fn improve(month: Month, old_plan: Plan) -> Plan {
   }
 
   // In a small club, no other books would do better.
-  claim if month.titles.size <= 12 and month.members.size <= 200 {
+  claim if is_small(month) {
     every books: List<Book> {
       if is_book_set(books, month) { flow_cannot_beat(result, books, month, old_plan) }
     }
   }
 
   // What the exchanges found stands, unless the club is small and other books beat it.
-  claim result == exchange_titles(month, old_plan).best
-    or (month.titles.size <= 12
-      and month.members.size <= 200
-      and ranks_above(result, exchange_titles(month, old_plan).best, month, old_plan))
+  claim result == exchange_titles(Search.from_old(month, old_plan, none)).best
+    or (is_small(month)
+      and ranks_above(
+        result,
+        exchange_titles(Search.from_old(month, old_plan, none)).best,
+        month,
+        old_plan,
+      ))
 
-  var search = exchange_titles(month, old_plan)
+  best = best_from(Search.from_old(month, old_plan, none))
+
+  // The search keeps the rules, so the ballots give each of its seats a worth.
+  proof lawful_is_readable(best, month)
+  proof placed_is_readers_placed(best, month)
+  proof somebody_gains(best, old_plan, month)
+  best
+}
+
+// Returns the best plan that has a circle for this book.
+pub fn include(book: Book, month: Month, old_plan: Plan) -> Plan {
+  proved require book < month.titles.size and old_plan.keeps_rules(month)
+
+  title = month.titles[book]
+  willing = month.members.count(member => member.would_read(book))
+  if willing < month.limits.min_size {
+    fail NoCircle { title, obstacle: :too_few_readers(willing, month.limits.min_size) }
+  }
+
+  // Another search could break a tie another way, or stop at other books.
+  usual = improve(month, old_plan)
+  if usual.circle_size(book) > 0 { return usual }
+
+  var start = if old_plan.circle_size(book) > 0 {
+    Search.from_old(month, old_plan, book)
+  } else {
+    Search.from_one_circle(month, old_plan, book)
+  }
+
+  // Bringing the book into a good plan is a head start, unless it leaves other circles too small.
+  start.try_each(exchanges(month, old_plan.books(month), book))
+  start.try_each(exchanges(month, usual.books(month), book))
+
+  best = best_from(start)
+  if best.placed() < old_plan.placed() {
+    fail NoCircle { title, obstacle: :fewer_placed(best.placed(), old_plan.placed()) }
+  }
+
+  best
+}
+
+fn Search.from_old(month: Month, old_plan: Plan, required: Book?) -> Search {
+  proved require old_plan.keeps_rules(month) and has_circle(old_plan, required)
+
+  best_score = Score.of(old_plan, month, old_plan)
+  Search { month, old_plan, required, best: old_plan, best_score }
+}
+
+fn Search.from_one_circle(month: Month, old_plan: Plan, book: Book) -> Search {
+  proved require not has_circle(old_plan, book)
+
+  best = seating.seat_readers(month, [book], old_plan) else panic("enough members would read it")
+  if not best.keeps_rules(month) { panic("the flow gave a plan that breaks the rules") }
+  Search { month, old_plan, required: book, best, best_score: Score.of(best, month, old_plan) }
+}
+
+fn best_from(start: Search) -> Plan {
+  month = start.month
+  var search = exchange_titles(start)
   if month.titles.size <= max_small_titles and month.members.size <= max_small_members {
     search.try_each(book_sets(month))
   }
@@ -99,35 +187,34 @@ pub fn improve(month: Month, old_plan: Plan) -> Plan {
   // The best seating for any books passes nobody over, but the flow isn't proved to find it.
   if search.best.passes_anyone_over(month) { panic("the flow gave a seat out of turn") }
 
-  // The search keeps the rules, so the ballots give each of its seats a worth.
-  proof lawful_is_readable(search.best, month)
-  proof placed_is_readers_placed(search.best, month)
-  proof somebody_gains(search.best, old_plan, month)
   search.best
 }
 
-fn exchange_titles(month: Month, old_plan: Plan) -> Search {
-  proved require old_plan.keeps_rules(month)
-  claim result.month == month and result.old_plan == old_plan
+fn exchange_titles(start: Search) -> Search {
+  spec month = start.month
+  spec old_plan = start.old_plan
+  spec required = start.required
+  claim result.month == month and result.old_plan == old_plan and result.required == required
 
   // It only stops when reseating, or adding, dropping or exchanging a title, wouldn't help.
-  claim no_exchange_helps(result.best, none, month, old_plan)
+  claim no_exchange_helps(result.best, none, required, month, old_plan)
   claim every title in 0..month.titles.size {
-    no_exchange_helps(result.best, title, month, old_plan)
+    no_exchange_helps(result.best, title, required, month, old_plan)
   }
 
-  old_score = Score.of(old_plan, month, old_plan)
-  var search = Search { month, old_plan, best: old_plan, best_score: old_score }
+  var search = start
   loop {
     score_before = search.best_score
     spec plan_before = search.best
-    candidates = none_or_one_of(month.books())
+    candidates = none_or_one_of(start.month.books())
     for at, incoming in candidates {
       // The rank only rises, so a pass that ends on the same score has tried everything on one
       // plan.
       invariant search.best == plan_before or ranks_above(search.best, plan_before, month, old_plan)
       invariant if search.best == plan_before {
-        every tried in candidates[..at] { no_exchange_helps(plan_before, tried, month, old_plan) }
+        every tried in candidates[..at] {
+          no_exchange_helps(plan_before, tried, required, month, old_plan)
+        }
       }
 
       search.try_exchanges(incoming)
@@ -138,35 +225,45 @@ fn exchange_titles(month: Month, old_plan: Plan) -> Search {
 }
 
 fn Search.try_exchanges(edit self, incoming: Book?) {
-  claim @month == old @month and @old_plan == old @old_plan
+  claim @month == old @month and @old_plan == old @old_plan and @required == old @required
   claim @best == old @best or ranks_above(@best, old @best, @month, @old_plan)
-  claim if @best == old @best { no_exchange_helps(@best, incoming, @month, @old_plan) }
+  claim if @best == old @best {
+    no_exchange_helps(@best, incoming, @required, @month, @old_plan)
+  }
 
   @try_each(exchanges(@month, @best.books(@month), incoming))
 }
 
 fn Search.try_each(edit self, choices: [List<Book>]) {
-  claim @month == old @month and @old_plan == old @old_plan
+  claim @month == old @month and @old_plan == old @old_plan and @required == old @required
   claim @best == old @best or ranks_above(@best, old @best, @month, @old_plan)
-  claim every books in choices { flow_cannot_beat(@best, books, @month, @old_plan) }
+  claim every books in choices {
+    if has_required(books, @required) { flow_cannot_beat(@best, books, @month, @old_plan) }
+  }
 
   findings = parallel.map(choices, books => @try_books(books))
   for at, found in findings {
     invariant @best == old @best or ranks_above(@best, old @best, @month, @old_plan)
-    invariant every books in choices[..at] { flow_cannot_beat(@best, books, @month, @old_plan) }
+    invariant every books in choices[..at] {
+      if has_required(books, @required) { flow_cannot_beat(@best, books, @month, @old_plan) }
+    }
 
     if found is some(plan) { @keep_if_better(plan) }
   }
 }
 
-// Seats the readers, unless these books wouldn't be an improvement even if everyone got their
-// favorite of them. That test is much quicker than a flow.
+// Seats the readers, unless these books lack the required one, or wouldn't be an improvement even
+// if everyone got their favorite of them. That test is much quicker than a flow.
 fn Search.try_books(self, books: [Book]) -> Plan? {
   claim if result is some(plan) {
-    is_readable(plan, @month) and seating.seat_readers(@month, books, @old_plan) == result
+    is_readable(plan, @month)
+      and has_circle(plan, @required)
+      and seating.seat_readers(@month, books, @old_plan) == result
   } else {
-    flow_cannot_beat(@best, books, @month, @old_plan)
+    not has_required(books, @required) or flow_cannot_beat(@best, books, @month, @old_plan)
   }
+
+  if @required is some(book) and not books.has(book) { return none }
 
   favorites = favorites_of(@month, books)
   if not Score.of(favorites, @month, @old_plan).beats(@best_score) {
@@ -195,7 +292,7 @@ fn favorites_of(month: Month, books: [Book]) -> Plan {
 }
 
 fn Search.keep_if_better(edit self, plan: Plan) {
-  proved require is_readable(plan, @month)
+  proved require is_readable(plan, @month) and has_circle(plan, @required)
   claim @best == if ranks_above(plan, old @best, @month, @old_plan) { plan } else { old @best }
 
   score = Score.of(plan, @month, @old_plan)

@@ -8,9 +8,13 @@ fn old_and_new(month: Month) -> (Plan, Plan) {
   (old_plan, improve(month, old_plan))
 }
 
+fn exchanged(month: Month, old_plan: Plan) -> Plan {
+  exchange_titles(Search.from_old(month, old_plan, none)).best
+}
+
 // Trying every set of books would hide a fault in the exchanges, which a larger club relies on.
 fn expect_outcome(month: Month, old_plan: Plan, expected: Plan) {
-  expect exchange_titles(month, old_plan).best == expected
+  expect exchanged(month, old_plan) == expected
   expect improve(month, old_plan) == expected
 }
 
@@ -99,14 +103,18 @@ test "a club is small with up to 12 titles and 200 members" {
   expect placed_in_padded_club(each(3, 12), 201) == 2
 }
 
-// Asks the chairs model about every set of books that's at most one title in and one out away.
 fn expect_no_single_change_helps(month: Month) {
   old_plan = old_module.old_plan(month)
-  plan = each(exchange_titles(month, old_plan).best, improve(month, old_plan))
-  books = model.books_if_allowed(month, plan.seats) else panic("the plan breaks a limit")
+  plan = each(exchanged(month, old_plan), improve(month, old_plan))
   merit = model.merit(month, plan.seats, old_plan.seats)
   expect plan == old_plan or merit > model.merit(month, old_plan.seats, old_plan.seats)
+  for _, best in nearby_merits(plan, month, old_plan) { expect merit >= best }
+}
 
+// Asks the chairs model about every set of books that's at most one title in and one out away.
+fn nearby_merits(plan: Plan, month: Month, old_plan: Plan) -> Map<List<Book>, model.Merit> {
+  books = model.books_if_allowed(month, plan.seats) else panic("the plan breaks a limit")
+  var merits = Map<List<Book>, model.Merit>()
   var kept = List.filled_by(books.size, at => books[..at] + books[at + 1..])
   kept.push(books)
   for some_books in kept {
@@ -116,9 +124,11 @@ fn expect_no_single_change_helps(month: Month) {
     }
 
     for others in nearby.filter(set => set.size <= month.limits.max_books) {
-      if chairs.best_merit(month, others, old_plan.seats) is some(best) { expect merit >= best }
+      if chairs.best_merit(month, others, old_plan.seats) is some(best) { merits[others] = best }
     }
   }
+
+  merits
 }
 
 test "no single change would improve a tiny club" (draw: Draw) {
@@ -141,7 +151,10 @@ test "nobody is passed over in a club that's too large to try every set of books
   (members, titles) = each((30, 13), (201, 4))
   draw = Draw { seed, has_past: true }
   month = draw.club(members: members, titles: titles, books: 3, sizes: (2, members / 5))
-  seats = old_and_new(month).1.seats
+  expect_nobody_passed_over(month, old_and_new(month).1.seats)
+}
+
+fn expect_nobody_passed_over(month: Month, seats: [Book?]) {
   for waiting, member in month.members {
     if seats[waiting] is not none { continue }
     for seated, seat in seats {
@@ -149,5 +162,122 @@ test "nobody is passed over in a club that's too large to try every set of books
         expect month.members[seated].missed_months >= member.missed_months
       }
     }
+  }
+}
+
+test "an included book may lower the rating, with nobody gaining" {
+  month = month_of(["31", "30", "22"], books: 1, sizes: (2, 3))
+  expect include(1, month, plan_of("AAA")) == plan_of("BBB")
+}
+
+test "an included book isn't given a circle at the cost of placing fewer than the old result" {
+  month = month_of(["31", "30", "2x"], books: 1, sizes: (2, 3))
+  expect include(1, month, plan_of("AAA")) fails NoCircle {
+    title: "B",
+    obstacle: :fewer_placed(2, 3),
+  }
+
+  // It's the old result that counts, and not the one without the option.
+  expect include(1, month, plan_of("AA-")) == plan_of("BB-")
+}
+
+test "an included book needs as many who would read it as the minimum" {
+  month = month_of(["30", "3x", "3x"], books: 2, sizes: (2, 2))
+  expect include(1, month, plan_of("AA-")) fails NoCircle {
+    title: "B",
+    obstacle: :too_few_readers(1, 2),
+  }
+}
+
+test "if the old result has the included book, a tie still moves nobody" {
+  month = month_of(["2223", "2223", "2223", "2223"], books: 1, sizes: (2, 2))
+  expect improve(month, plan_of("-B-B")).circle_size(1) == 0
+  expect include(1, month, plan_of("-B-B")) == plan_of("-B-B")
+}
+
+test "a large club finds room for an included book that no single exchange can bring in" {
+  ballots = ["3x2x", "3xx1", "x31x", "x3x2"].map(marks => marks.pad_end(13, 'x'))
+  month = month_of(ballots.map(ballot => ballot[..]), books: 2, sizes: (2, 2))
+  expect include(2, month, plan_of("AABB")) == plan_of("CDCD")
+}
+
+// What has to hold in a club of any size. Returns none if the book is refused.
+fn checked_include(book: Book, month: Month, old_plan: Plan) -> Plan? {
+  usual = improve(month, old_plan)
+  plan = include(book, month, old_plan) catch _ {
+    expect not usual.seats.has(book) and not old_plan.seats.has(book)
+    return none
+  }
+
+  expect model.books_if_allowed(month, plan.seats) is some(books) and books.has(book)
+  expect_nobody_passed_over(month, plan.seats)
+  if usual.seats.has(book) { expect plan == usual }
+
+  merit = model.merit(month, plan.seats, old_plan.seats)
+  old_merit = model.merit(month, old_plan.seats, old_plan.seats)
+  expect merit.0 >= old_merit.0
+  if old_plan.seats.has(book) { expect plan == old_plan or merit > old_merit }
+  plan
+}
+
+// The best of the merits whose books have this one, unless it places fewer than the old result.
+fn best_with(book: Book, merits: Map<List<Book>, model.Merit>, old_plan: Plan) -> model.Merit? {
+  old_placed = old_plan.seats.count(seat => seat is not none)
+  merits
+    .filter_map((books, merit) => {
+      if books.has(book) and merit.0 >= old_placed { some(merit) } else { none }
+    })
+    .max()
+}
+
+fn expect_best_with_each_book(month: Month, old_plan: Plan, merits: Map<List<Book>, model.Merit>) {
+  for book in month.books() {
+    plan = checked_include(book, month, old_plan)
+    expect plan.map(found => model.merit(month, found.seats, old_plan.seats))
+      == best_with(book, merits, old_plan)
+  }
+}
+
+test "no seating with the included book is better, and none is missed" (draw: Draw) {
+  month = draw.month()
+  old_plan = old_module.old_plan(month)
+  expect_best_with_each_book(month, old_plan, model.best_merits(month, old_plan.seats))
+}
+
+test "no other books would do better beside the included one in a small club" (
+  draw: Draw,
+  titles: TitleCount,
+  books: FewBooks,
+  has_room: Bool,
+) {
+  month = draw.club(members: 3 * books, titles: titles, books: books, sizes: (3, 3 + Int(has_room)))
+  old_plan = old_module.old_plan(month)
+  var merits = Map<List<Book>, model.Merit>()
+  for set in model.book_sets(month) {
+    if chairs.best_merit(month, set, old_plan.seats) is some(best) { merits[set] = best }
+  }
+
+  expect_best_with_each_book(month, old_plan, merits)
+}
+
+test "no single change that keeps the included book would improve a large club" (draw: Draw) {
+  (members, sizes) = each((12, (3, 3)), (30, (2, 3)), (20, (4, 6)))
+  month = draw.club(members: members, titles: 13, books: 4, sizes: sizes)
+  (old_plan, usual) = old_and_new(month)
+  near_old = nearby_merits(old_plan, month, old_plan)
+  near_usual = nearby_merits(usual, month, old_plan)
+  for book in month.books() {
+    // Bringing the book into the old result, or into the usual one, would do no better either.
+    var rivals = [near_old, near_usual].filter_map(merits => best_with(book, merits, old_plan))
+    plan = checked_include(book, month, old_plan) else {
+      expect rivals.is_empty()
+      continue
+    }
+
+    if best_with(book, nearby_merits(plan, month, old_plan), old_plan) is some(best) {
+      rivals.push(best)
+    }
+
+    expect rivals.max() == model.merit(month, plan.seats, old_plan.seats)
   }
 }
