@@ -82,3 +82,6 @@
   made it a `no`.
 - A title that matches nothing is refused before the old result is worked out. An old result that
   breaks the rules exits with 4, even if the book could have no circle.
+- If `--include` is given twice, the last title counts, as with any option.
+- In a large club, a book is refused if the exchanges end with fewer placed than the old result,
+  though other books might have placed enough. So the message says "the best result found".

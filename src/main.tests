@@ -518,3 +518,210 @@ test "past months that can't be read exit with 2, but a mistake in the ballots c
     }
   })
 }
+
+const four_ballots = """
+  member,Emma,Dune,Beloved
+  Ann,love,no,maybe
+  Bo,love,like,no
+  Cy,no,love,like
+  Dee,maybe,love,maybe
+  """
+
+test "an included book takes one of the circles" with scenarios {
+  report = """
+    Reading Emma (2)
+      Ann
+      Bo
+
+    Reading Beloved (2)
+      Cy
+      Dee
+
+    Against the old result
+      Members placed: 4 of 4 (was 4)
+      Total rating: 9 (was 12)
+      Readers who gained: 0
+      Readers who lost: 2
+
+    """
+
+  expect_report(four_ballots, "--books 2 --min 2 --max 2 --include Beloved", report)
+}
+
+test "an included book gets its circle though nobody gains" with scenarios {
+  ballots = """
+    member,Emma,Dune
+    Ann,love,maybe
+    Bo,love,
+    Cy,like,like
+    """
+
+  report = """
+    Reading Dune (3)
+      Ann
+      Bo
+      Cy
+
+    Against the old result
+      Members placed: 3 of 3 (was 3)
+      Total rating: 3 (was 8)
+      Readers who gained: 0
+      Readers who lost: 2
+
+    """
+
+  expect_report(ballots, "--books 1 --min 2 --max 3 --include Dune", report)
+}
+
+test "an included title matches however it's typed" with scenarios {
+  ballots = """
+    member,Emma,Dune,Silas Marner
+    Ann,love,like,no
+    Bo,love,like,no
+    Cy,no,no,love
+    Dee,no,like,like
+    """
+
+  report = """
+    Reading Emma (2)
+      Ann
+      Bo
+
+    Reading Silas Marner (2)
+      Cy
+      Dee
+
+    Against the old result
+      Members placed: 4 of 4 (was 2)
+      Total rating: 11 (was 6)
+      Readers who gained: 2
+      Readers who lost: 0
+
+    """
+
+  expect_report(ballots, "--books 2 --min 2 --max 3 --include ' silas  MARNER'", report)
+}
+
+test "the other books change to make room for an included one" with scenarios {
+  ballots = """
+    member,Emma,Dune,Beloved,Solaris
+    Ann,love,no,like,no
+    Bo,love,no,no,maybe
+    Cy,no,love,maybe,no
+    Dee,no,love,no,like
+    """
+
+  report = """
+    Reading Beloved (2)
+      Ann
+      Cy
+
+    Reading Solaris (2)
+      Bo
+      Dee
+
+    Against the old result
+      Members placed: 4 of 4 (was 4)
+      Total rating: 6 (was 12)
+      Readers who gained: 0
+      Readers who lost: 4
+
+    """
+
+  expect_report(ballots, "--books 2 --min 2 --max 2 --include Beloved", report)
+}
+
+const two_left_out = "Reading Dune (2)\n  Ann\n  Bo\n\nLeft out (2)\n  Cy\n  Dee\n\n" + closing
+
+test "an included book's seats go first to those who missed a month" with scenarios {
+  ballots = "member,Emma,Beloved\nAnn,love,maybe\nBo,love,like\nCy,like,\nDee,like,no\n"
+  stdout = """
+    Reading Beloved (2)
+      Bo
+      Cy
+
+    Left out (1)
+      Ann
+
+    Left out again (1)
+      Dee
+
+    Against the old result
+      Members placed: 2 of 4 (was 2)
+      Missed months made up: 1 (was 0)
+      Total rating: 2 (was 6)
+      Readers who gained: 1
+      Readers who lost: 2
+
+    """
+
+  expect run_with_past(ballots, two_left_out, "{two_seats} --include Beloved")
+    == CommandResult { stdout }
+}
+
+test "an included book that too few would read exits with 5" with scenarios {
+  // Ann's and Bo's blanks count as `no`, since they've read it.
+  ballots = "member,Emma,Dune\nAnn,love,\nBo,like,\nCy,maybe,love\nDee,like,no\n"
+  expect run_with_past(ballots, two_left_out, "--books 1 --min 2 --max 4 --include dune")
+    == CommandResult {
+      exit_code: 5,
+      stderr: "circles: no circle for \"Dune\": 1 member would read it, and a circle needs 2\n",
+    }
+}
+
+test "an included book that would place fewer than the old result exits with 5" with scenarios {
+  with_ballots(four_ballots, () => {
+    expect run_command("in --books 1 --min 2 --max 4 --include Beloved").exit_code == 0
+    scenarios.write_file("in", four_ballots + "\nEli,love,like,no")
+    expect run_command("in --books 1 --min 2 --max 4 --include Beloved") == CommandResult {
+      exit_code: 5,
+      stderr: "circles: no circle for \"Beloved\": "
+        + "the best result found with it places 3 members, and the old result places 4\n",
+    }
+  })
+}
+
+test "including a book that would have been picked anyway changes nothing" with scenarios {
+  with_ballots(example, () => {
+    usual = run_command("in --books 2 --min 2 --max 4")
+    for title in ["Middlemarch", "Solaris"] {
+      expect run_command("in --books 2 --min 2 --max 4 --include {title}") == usual
+    }
+  })
+}
+
+test "an included title that matches nothing exits with 2" with scenarios {
+  with_ballots(four_ballots, () => {
+    for title in ["Solaris", " silas  MARNER", "Emm", "member", ""] {
+      expect run_command("in --books 2 --min 2 --max 2 --include '{title}'")
+        == CommandResult { exit_code: 2, stderr: "circles: \"{title}\" is not on the ballots\n" }
+    }
+  })
+}
+
+test "of two included titles the last counts, as with any option" with scenarios {
+  with_ballots(four_ballots, () => {
+    expect run_command("in --books 1 --min 2 --max 2 --include Beloved --include Emma").stdout
+      .starts_with("Reading Emma (2)\n")
+  })
+}
+
+test "a mistake in the ballots or the past months comes before one about the included book"
+    with scenarios {
+  options = "--books 1 --min 2 --max 2 --include {each("Solaris", "Dune")}"
+  with_ballots("member,Emma,Dune\nAnn,love,like\nBo,adore,like\n", () => {
+    outcome = run_command("in {options}")
+    expect outcome.exit_code == 1 and outcome.stdout == "" and outcome.stderr.contains("adore")
+
+    scenarios.write_file("in", "member,Emma,Dune\nAnn,love,no\n")
+    scenarios.write_file("stray", "March\n")
+    stray = run_command("in {options} --past stray")
+    expect stray.exit_code == 1 and stray.stdout == "" and stray.stderr.contains("past months")
+  })
+}
+
+test "the help shows --include" with scenarios {
+  with_ballots("", () => {
+    expect run_command("--help").stdout.contains("--include TITLE")
+  })
+}

@@ -1,4 +1,5 @@
 // All that a month's circles are made from: the titles, the members' ratings and the limits.
+import ./spelling { visible_key }
 
 pub const max_rating = 3
 
@@ -47,3 +48,14 @@ pub fn Member.favorite(self, books: [Book]) -> Book? {
 }
 
 pub fn Month.books(self) -> List<Book> { List.filled_by(@titles.size, book => Book(book)) }
+
+pub fn Month.find_title(self, typed: Str) -> Book? {
+  claim if result is some(book) {
+    book < @titles.size and visible_key(@titles[book]) == visible_key(typed)
+  } else {
+    every title in @titles { visible_key(title) != visible_key(typed) }
+  }
+
+  key = visible_key(typed)
+  @titles.find_where(title => visible_key(title) == key)
+}

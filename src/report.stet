@@ -1,20 +1,23 @@
 // The text that the command prints.
 import printf
-import ./month { Month, Reader }
+import ./month { Book, Month, Reader }
 import ./plan { Plan }
 import ./roster { Circle, Roster }
 import ./score { Score }
 import ./welfare {
-  is_better_off, is_fair, is_readable, months_made_up, rating_total, readers_placed,
+  has_circle, is_better_off, is_fair, is_readable, months_made_up, rating_total, readers_placed,
   readers_preferring,
 }
 
-pub fn text(plan: Plan, month: Month, old_plan: Plan) -> Text {
+pub fn text(plan: Plan, month: Month, old_plan: Plan, included: Book? = none) -> Text {
   proved require plan.keeps_rules(month)
   proved require is_fair(plan, month)
   proved require plan.placed() >= old_plan.placed()
   proved require old_plan.keeps_rules(month)
-  proved require plan == old_plan or is_better_off(plan, old_plan, month)
+  proved require has_circle(plan, included)
+  proved require if has_circle(old_plan, included) {
+    plan == old_plan or is_better_off(plan, old_plan, month)
+  }
 
   // It lists exactly the roster, so the roster's rules hold of what's printed.
   claim result.bytes

@@ -6,8 +6,8 @@ import ./plan { Plan }
 import ./score { Score, describes }
 import ./seating
 import ./welfare {
-  is_fair, is_readable, no_gain_no_higher_rank, ranks_above, reads_only, worth, is_better_off,
-  lawful_is_readable, placed_is_readers_placed, readers_preferring, somebody_gains,
+  has_circle, is_fair, is_readable, no_gain_no_higher_rank, ranks_above, reads_only, worth,
+  is_better_off, lawful_is_readable, placed_is_readers_placed, readers_preferring, somebody_gains,
 }
 
 // The limits of a small club. Each title more would double the sets of books to try.
@@ -28,8 +28,16 @@ pub type Obstacle =
   | too_few_readers(willing: Size, min_size: Int)
   | fewer_placed(placed: Size, was: Size)
 
-pub spec fn has_circle(plan: Plan, required: Book?) -> Bool {
-  required is none or plan.seats.has(required)
+pub fn NoCircle.message(self) -> Text {
+  why = match @obstacle {
+    :too_few_readers(willing, min_size) =>
+      "{willing.with_noun("member", "members")} would read it, and a circle needs {min_size}"
+    :fewer_placed(placed, was) =>
+      "the best result found with it places {placed.with_noun("member", "members")}, "
+        + "and the old result places {was}"
+  }
+
+  "no circle for \"{@title}\": {why}"
 }
 
 pub spec fn has_required(books: [Book], required: Book?) -> Bool {

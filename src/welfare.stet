@@ -26,6 +26,11 @@ pub spec fn reads_only(plan: Plan, books: [Book]) -> Bool {
   }
 }
 
+// Somebody reads the required book, if there is one.
+pub spec fn has_circle(plan: Plan, required: Book?) -> Bool {
+  required is none or plan.seats.has(required)
+}
+
 pub spec fn readers_placed(plan: Plan, month: Month) -> Int {
   range_list(0, month.members.size).count(reader => worth(plan, month, reader) >= 0)
 }
