@@ -99,7 +99,17 @@ def use_one_core():
     os.sched_setaffinity(0, [min(os.sched_getaffinity(0))])
 
 
-def check(path, books, min_size, max_size, timeout=None, past=None):
+def command_for(path, books, min_size, max_size, past=None, include=None):
+    options = [f"--books={books}", f"--min={min_size}", f"--max={max_size}"]
+    if past is not None:
+        Path("past.txt").write_text(past_text(past))
+        options.append("--past=past.txt")
+    if include is not None:
+        options.append(f"--include={include}")
+    return [os.environ["PROGRAM"], path, *options]
+
+
+def check(path, books, min_size, max_size, timeout=None, past=None, include=None):
     titles, ballots = reading_circles.read_ballots(path.read_text())
     names, ratings = zip(*ballots)
     months = past or []
@@ -116,11 +126,7 @@ def check(path, books, min_size, max_size, timeout=None, past=None):
     circles = reading_circles.fill_circles(picked, ratings, min_size, max_size)
     old = {names[reader]: ratings[reader][book] for book in circles for reader in circles[book]}
 
-    options = [f"--books={books}", f"--min={min_size}", f"--max={max_size}"]
-    if past is not None:
-        Path("past.txt").write_text(past_text(past))
-        options.append("--past=past.txt")
-    command = [os.environ["PROGRAM"], path, *options]
+    command = command_for(path, books, min_size, max_size, past, include)
     output = subprocess.check_output(command, text=True, timeout=timeout)
     if hasattr(os, "sched_setaffinity"):
         assert subprocess.check_output(command, text=True, preexec_fn=use_one_core) == output
@@ -147,7 +153,10 @@ def check(path, books, min_size, max_size, timeout=None, past=None):
     assert sorted(listed) == sorted(names)
     assert len(set(chosen)) == len(chosen) <= books
     made_up, old_made_up = (sum(missed[name] for name in placed) for placed in (new, old))
-    assert (len(new), made_up, sum(new.values())) > (len(old), old_made_up, sum(old.values()))
+    assert len(new) >= len(old)
+    assert include is None or titles.index(include) in chosen
+    if include is None or titles.index(include) in circles:
+        assert (len(new), made_up, sum(new.values())) > (len(old), old_made_up, sum(old.values()))
 
     old_worths = [old.get(name, LEFT_OUT) for name in names]
     new_seats = [seats.get(name) for name in names]
@@ -170,23 +179,28 @@ def check(path, books, min_size, max_size, timeout=None, past=None):
     ], comparison
 
 
-ballot_file = Path("ballots.csv")
-ballot_file.write_text(make_ballots(300, 50))
-check(ballot_file, books=35, min_size=5, max_size=10)  # There are seats to spare.
-check(ballot_file, books=12, min_size=5, max_size=10)  # Seats are short.
-check(ballot_file, books=9, min_size=40, max_size=45)  # The minimum is hard to reach.
-check(ballot_file, books=12, min_size=5, max_size=10, past=make_past(300, 50, 24))
-check(ballot_file, books=9, min_size=30, max_size=31, past=make_past(300, 50, 24))
+def main():
+    ballot_file = Path("ballots.csv")
+    ballot_file.write_text(make_ballots(300, 50))
+    check(ballot_file, books=35, min_size=5, max_size=10)  # There are seats to spare.
+    check(ballot_file, books=12, min_size=5, max_size=10)  # Seats are short.
+    check(ballot_file, books=9, min_size=40, max_size=45)  # The minimum is hard to reach.
+    check(ballot_file, books=12, min_size=5, max_size=10, past=make_past(300, 50, 24))
+    check(ballot_file, books=9, min_size=30, max_size=31, past=make_past(300, 50, 24))
 
-# These circles are huge, and the report is more than a pipe holds.
-ballot_file.write_text(make_ballots(6000, 5))
-check(ballot_file, books=3, min_size=500, max_size=1500)
-check(ballot_file, books=3, min_size=500, max_size=1500, past=make_past(6000, 5, 8))
+    # These circles are huge, and the report is more than a pipe holds.
+    ballot_file.write_text(make_ballots(6000, 5))
+    check(ballot_file, books=3, min_size=500, max_size=1500)
+    check(ballot_file, books=3, min_size=500, max_size=1500, past=make_past(6000, 5, 8))
 
-# The largest club that gets every set of books tried, which may take only a few seconds. With seats
-# this short, hardly any set can be skipped.
-ballot_file.write_text(make_ballots(200, 12))
-check(ballot_file, books=12, min_size=1, max_size=10, timeout=10)
+    # The largest club that gets every set of books tried, which may take only a few seconds. With
+    # seats this short, hardly any set can be skipped.
+    ballot_file.write_text(make_ballots(200, 12))
+    check(ballot_file, books=12, min_size=1, max_size=10, timeout=10)
 
-# So may that club with ten years of reports.
-check(ballot_file, books=12, min_size=1, max_size=10, timeout=10, past=make_past(200, 12, 120))
+    # So may that club with ten years of reports.
+    check(ballot_file, books=12, min_size=1, max_size=10, timeout=10, past=make_past(200, 12, 120))
+
+
+if __name__ == "__main__":
+    main()
