@@ -40,6 +40,12 @@ pub fn Roster.of(plan: Plan, month: Month) -> Roster {
     every reader in circle.readers { plan.seats[reader] == circle.book }
   }
 
+  claim every seat in plan.seats {
+    if seat is some(book) {
+      any circle in result.circles { circle.book == book }
+    }
+  }
+
   claim every reader in result.left_out {
     plan.seats[reader] is none and not month.members[reader].missed_last_month
   }

@@ -7,7 +7,8 @@ import ./score { Score, describes }
 import ./seating
 import ./welfare {
   has_circle, is_fair, is_readable, no_gain_no_higher_rank, ranks_above, reads_only, worth,
-  is_better_off, lawful_is_readable, placed_is_readers_placed, readers_preferring, somebody_gains,
+  is_better_off, lawful_is_readable, placed_is_readers_placed, readers_placed, readers_preferring,
+  readers_willing, somebody_gains, circle_is_willing,
 }
 
 // The limits of a small club. Each title more would double the sets of books to try.
@@ -76,6 +77,22 @@ pub spec fn no_exchange_helps(
   }
 }
 
+// No single change helps, whichever title it brings in.
+pub spec fn is_settled(plan: Plan, required: Book?, month: Month, old_plan: Plan) -> Bool {
+  no_exchange_helps(plan, none, required, month, old_plan) and every title in 0..month.titles.size {
+    no_exchange_helps(plan, title, required, month, old_plan)
+  }
+}
+
+// The flow has no seating for these books that places as many as the old result.
+pub spec fn flow_places_fewer(books: [Book], month: Month, old_plan: Plan) -> Bool {
+  if seating.seat_readers(month, books, old_plan) is some(plan) {
+    readers_placed(plan, month) < readers_placed(old_plan, month)
+  } else {
+    true
+  }
+}
+
 pub spec fn is_exchange(
   after: [Book],
   before: [Book],
@@ -141,9 +158,61 @@ pub fn improve(month: Month, old_plan: Plan) -> Plan {
 // Returns the best plan that has a circle for this book.
 pub fn include(book: Book, month: Month, old_plan: Plan) -> Plan {
   proved require book < month.titles.size and old_plan.keeps_rules(month)
+  claim if succeeds { has_circle(result, book) and result.keeps_rules(month) }
+  claim if succeeds {
+    result.placed() >= old_plan.placed() and is_fair(result, month)
+  }
+
+  // Naming a book that would have been picked anyway changes nothing.
+  claim if improve(month, old_plan) returns picked {
+    if has_circle(picked, book) { succeeds and result == picked }
+  }
+
+  // If the old result has the book, it's never refused, and nobody is moved for nothing.
+  claim if has_circle(old_plan, book) {
+    succeeds and (result == old_plan or is_better_off(result, old_plan, month))
+  }
+
+  // In a small club, no other books would do better beside it. In a larger one, no single change.
+  claim if succeeds and is_small(month) {
+    every books: List<Book> {
+      if is_book_set(books, month) and books.has(book) {
+        flow_cannot_beat(result, books, month, old_plan)
+      }
+    }
+  }
+
+  claim if succeeds and not is_small(month) { is_settled(result, book, month, old_plan) }
+
+  // A book that enough members would read is refused only for placing too few: in a small club with
+  // any other books, and in any club when it's added to the old ones or exchanged for one of them.
+  claim if fails and readers_willing(book, month) >= month.limits.min_size {
+    every books: List<Book> {
+      if books.has(book) and is_small(month) and is_book_set(books, month) {
+        flow_places_fewer(books, month, old_plan)
+      }
+    }
+  }
+
+  claim if fails and readers_willing(book, month) >= month.limits.min_size {
+    every outgoing: Book? {
+      every books: List<Book> {
+        if is_exchange(books, old_plan.books(month), book, outgoing, month) {
+          flow_places_fewer(books, month, old_plan)
+        }
+      }
+    }
+  }
 
   title = month.titles[book]
   willing = month.members.count(member => member.would_read(book))
+  prove willing == readers_willing(book, month)
+  prove every plan: Plan {
+    if plan.keeps_rules(month) and has_circle(plan, book) { willing >= month.limits.min_size }
+  } by {
+    circle_is_willing(plan, book, month)
+  }
+
   if willing < month.limits.min_size {
     fail NoCircle { title, obstacle: :too_few_readers(willing, month.limits.min_size) }
   }
@@ -151,6 +220,7 @@ pub fn include(book: Book, month: Month, old_plan: Plan) -> Plan {
   // Another search could break a tie another way, or stop at other books.
   usual = improve(month, old_plan)
   if usual.circle_size(book) > 0 { return usual }
+  prove not has_circle(usual, book)
 
   var start = if old_plan.circle_size(book) > 0 {
     Search.from_old(month, old_plan, book)
@@ -160,9 +230,23 @@ pub fn include(book: Book, month: Month, old_plan: Plan) -> Plan {
 
   // Bringing the book into a good plan is a head start, unless it leaves other circles too small.
   start.try_each(exchanges(month, old_plan.books(month), book))
+  spec near_old = start.best
+  prove every outgoing: Book? {
+    every books: List<Book> {
+      if is_exchange(books, old_plan.books(month), book, outgoing, month) {
+        books.has(book) and flow_cannot_beat(near_old, books, month, old_plan)
+      }
+    }
+  }
+
   start.try_each(exchanges(month, usual.books(month), book))
 
   best = best_from(start)
+  proof lawful_is_readable(best, month)
+  proof lawful_is_readable(old_plan, month)
+  proof placed_is_readers_placed(best, month)
+  proof placed_is_readers_placed(old_plan, month)
+  prove readers_placed(near_old, month) <= readers_placed(best, month)
   if best.placed() < old_plan.placed() {
     fail NoCircle { title, obstacle: :fewer_placed(best.placed(), old_plan.placed()) }
   }
@@ -186,6 +270,26 @@ fn Search.from_one_circle(month: Month, old_plan: Plan, book: Book) -> Search {
 }
 
 fn best_from(start: Search) -> Plan {
+  spec old_plan = start.old_plan
+  spec required = start.required
+  claim result.keeps_rules(start.month) and has_circle(result, required)
+  claim is_fair(result, start.month)
+  claim result == start.best or ranks_above(result, start.best, start.month, old_plan)
+  claim if has_circle(old_plan, required) {
+    result == old_plan or is_better_off(result, old_plan, start.month)
+  }
+
+  claim result == exchange_titles(start).best
+    or (is_small(start.month)
+      and ranks_above(result, exchange_titles(start).best, start.month, old_plan))
+  claim if is_small(start.month) {
+    every books: List<Book> {
+      if is_book_set(books, start.month) and has_required(books, required) {
+        flow_cannot_beat(result, books, start.month, old_plan)
+      }
+    }
+  }
+
   month = start.month
   var search = exchange_titles(start)
   if month.titles.size <= max_small_titles and month.members.size <= max_small_members {
@@ -205,10 +309,8 @@ fn exchange_titles(start: Search) -> Search {
   claim result.month == month and result.old_plan == old_plan and result.required == required
 
   // It only stops when reseating, or adding, dropping or exchanging a title, wouldn't help.
-  claim no_exchange_helps(result.best, none, required, month, old_plan)
-  claim every title in 0..month.titles.size {
-    no_exchange_helps(result.best, title, required, month, old_plan)
-  }
+  claim is_settled(result.best, required, month, old_plan)
+  claim result.best == start.best or ranks_above(result.best, start.best, month, old_plan)
 
   var search = start
   loop {

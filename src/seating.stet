@@ -22,6 +22,9 @@ data Edge { from: Int, to: Int, capacity: Int, cost: Int = 0, seat: (Reader, Boo
 pub fn seat_readers(month: Month, books: [Book], old_plan: Plan) -> Plan? {
   // Whatever the flow does, nobody gets a book that they ruled out, or one that isn't among these.
   claim if result is some(plan) { is_readable(plan, month) and reads_only(plan, books) }
+  claim if result is some(plan) {
+    every book in books { plan.seats.has(book) }
+  }
 
   if books.size > month.members.size / month.limits.min_size { return none }
 

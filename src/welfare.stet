@@ -1,6 +1,6 @@
 // What it means for readers to be better off, in the terms that the claims use. Nothing here is
 // built, and it calls none of the code that it judges.
-import ./month { Book, Month }
+import ./month { Book, Member, Month }
 import ./plan { Plan }
 
 // What a reader's seat is worth to them: their rating of the book, or -1 if they have none to read.
@@ -29,6 +29,11 @@ pub spec fn reads_only(plan: Plan, books: [Book]) -> Bool {
 // Somebody reads the required book, if there is one.
 pub spec fn has_circle(plan: Plan, required: Book?) -> Bool {
   required is none or plan.seats.has(required)
+}
+
+// How many members haven't ruled a book out.
+pub spec fn readers_willing(book: Book, month: Month) -> Int {
+  month.members.count(member => member.ratings.get(book) is some(some(_)))
 }
 
 pub spec fn readers_placed(plan: Plan, month: Month) -> Int {
@@ -104,6 +109,33 @@ pub proof fn placed_is_readers_placed(plan: Plan, month: Month) {
 
 pub proof fn lawful_is_readable(plan: Plan, month: Month) {
   claim if plan.keeps_rules(month) { is_readable(plan, month) }
+}
+
+pub proof fn circle_is_willing(plan: Plan, book: Book, month: Month) {
+  claim if plan.keeps_rules(month) and has_circle(plan, book) {
+    readers_willing(book, month) >= month.limits.min_size
+  }
+
+  if plan.keeps_rules(month) and has_circle(plan, book) {
+    prove book < month.titles.size and plan.circle_size(book) > 0
+    prove month.books()[book] == book and plan.books(month).has(book)
+    prove plan.circle_size(book) >= month.limits.min_size
+    seated_are_willing(plan.seats, month.members, book)
+  }
+}
+
+proof fn seated_are_willing(seats: [Book?], members: [Member], book: Book) {
+  require seats.size == members.size
+  require every reader, seat in seats {
+    if seat == book { members[reader].ratings.get(book) is some(some(_)) }
+  }
+
+  claim seats.count(seat => seat == book)
+    <= members.count(member => member.ratings.get(book) is some(some(_)))
+
+  if seats.size > 0 {
+    seated_are_willing(seats[..seats.size - 1], members[..seats.size - 1], book)
+  }
 }
 
 pub proof fn somebody_gains(plan: Plan, other: Plan, month: Month) {
