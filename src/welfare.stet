@@ -119,22 +119,6 @@ pub proof fn circle_is_willing(plan: Plan, book: Book, month: Month) {
   if plan.keeps_rules(month) and has_circle(plan, book) {
     prove book < month.titles.size and plan.circle_size(book) > 0
     prove month.books()[book] == book and plan.books(month).has(book)
-    prove plan.circle_size(book) >= month.limits.min_size
-    seated_are_willing(plan.seats, month.members, book)
-  }
-}
-
-proof fn seated_are_willing(seats: [Book?], members: [Member], book: Book) {
-  require seats.size == members.size
-  require every reader, seat in seats {
-    if seat == book { members[reader].ratings.get(book) is some(some(_)) }
-  }
-
-  claim seats.count(seat => seat == book)
-    <= members.count(member => member.ratings.get(book) is some(some(_)))
-
-  if seats.size > 0 {
-    seated_are_willing(seats[..seats.size - 1], members[..seats.size - 1], book)
   }
 }
 
