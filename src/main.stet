@@ -32,6 +32,8 @@ Options is cli.Cli {
 
 data UnknownTitle { typed: Text }
 
+fn UnknownTitle.message(self) -> Text { "\"{@typed}\" is not on the ballots" }
+
 fn run(options: Options) -> Text {
   // The rules are kept for the limits that the user chose, and the ballots in their file.
   claim before report.text(_, reported, _, _) {
@@ -138,8 +140,7 @@ fn main() -> u8 {
       BadPast(e) =>
         io.report(1, "circles: past months, line {e.line}: {system.unquoted_line(e.message)}")
       io.Error(e) => io.report(2, "circles: {e}")
-      UnknownTitle(e) =>
-        io.report(2, "circles: \"{system.unquoted_line(e.typed)}\" is not on the ballots")
+      UnknownTitle(e) => io.report(2, "circles: {system.unquoted_line(e.message())}")
       BrokenRules(_) => io.report(4, "circles: the old module's result breaks the circles' rules")
       NoCircle(e) => io.report(5, "circles: {system.unquoted_line(e.message())}")
     }

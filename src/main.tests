@@ -692,7 +692,7 @@ test "including a book that would have been picked anyway changes nothing" with 
 
 test "an included title that matches nothing exits with 2" with scenarios {
   with_ballots(four_ballots, () => {
-    for title in ["Solaris", " silas  MARNER", "Emm", "member", ""] {
+    for title in ["Solaris", " silas  MARNER", "Emm", "member", "", `AC\DC "Live"`] {
       expect run_command("in --books 2 --min 2 --max 2 --include '{title}'")
         == CommandResult { exit_code: 2, stderr: "circles: \"{title}\" is not on the ballots\n" }
     }
