@@ -48,14 +48,34 @@ cell with a line break inside it is refused, since that's how stray quotes swall
     Gus,no,maybe,love
 
 It exits with 1 for a mistake in the ballots or the past months, 2 for a wrong option or a file that
-can't be read, 3 if output was lost, and 4 if the old module's result breaks the rules. It exits
-with 101 if that module crashes, or returns something impossible such as a rating off the scale.
+can't be read, 3 if output was lost, 4 if the old module's result breaks the rules, and 5 if the
+book that `--include` names can't have a circle. It exits with 101 if the old module crashes, or
+returns something impossible such as a rating off the scale.
 
 The slowest month that was tried with 12 titles and 200 members took 0.3 seconds on four cores, and
 1.1 on one. On four cores, picking 60 of 100 titles for 500 members has taken up to 17 seconds, and
 110 of 150 for 1,000 members up to 83. It was slowest when a few titles had most of the votes.
 `--past` can double those times. With ten years of reports, 12 titles and 200 members took at most
 0.7 seconds on four cores, and 2.2 on one.
+
+## A book that has to be read
+When an author is visiting, or the library has lent a set of copies, `--include TITLE` gives that
+one book a circle whatever the vote:
+
+    $ tmp/main examples/ballots.csv --books 2 --min 2 --max 4 --include Persuasion
+
+Put a title of several words in quotes. Case, extra spaces and invisible characters don't matter,
+and a title that isn't on the ballots exits with 2. It works with `--past`.
+- **The book counts as one of `--books`,** and the others may change to go with it. The promises for
+  small and large clubs hold among the results that have it.
+- **If it would have been picked anyway,** the report is the same as without the option. If not, the
+  search runs a second time, so it can take about twice as long.
+- **If the old result lacks the book, the new one may be worse.** The total rating or the missed
+  months made up may be lower, and readers may lose with nobody gaining.
+- **It still never places fewer members than the old result.** If the best result that's found with
+  the book would, or if fewer members than `--min` would read it, there's no report. The command
+  says why, and exits with 5. Other limits may make room for it. With more than 12 titles or 200
+  members, the search can miss a set of books that would have placed enough.
 
 ## The monthly routine
 `--past FILE` remembers earlier months, so that the same people aren't always left out. The file
@@ -110,7 +130,14 @@ out seats someone with fewer missed months.
 - The new result never places fewer members than the old one, which is exactly what the old module
   answered.
 - It differs from the old one only if it places more members, or as many with more missed months
-  made up, or the same on both with a higher total rating. If anyone loses, someone gains.
+  made up, or the same on both with a higher total rating. If anyone loses, someone gains. Neither
+  is promised if the old result lacks an included book.
+- With `--include`, the report has a circle for the title that matches. If that book would have been
+  picked anyway, the result is the same. The rule for matching titles is only tested.
+- An included book is never refused if the old result has it. Any other that enough members would
+  read is refused only if the flow can't place as many as the old result by adding it to the old
+  books, or exchanging it for one. In a small club, the flow can't with any other books either.
+  The exit codes and the messages are only tested.
 - The figures at the end of the report are right, including who gained and lost and the missed
   months made up. They're compared with definitions in src/welfare.stet, which share no code with
   the search.
@@ -119,7 +146,8 @@ out seats someone with fewer missed months.
   is found.
 - With up to 12 titles and 200 members, the flow has no better seating for any set of books within
   `--books`. Both this and the last include the sets that the search skips, assuming that the flow
-  wouldn't have crashed on them. That the flow's seating is the best is only tested.
+  wouldn't have crashed on them. With `--include`, both are about the sets that have that book.
+  That the flow's seating is the best is only tested.
 - A point of rating costs the flow more than one loss in each circle, and a missed month or a seat
   beyond a circle's minimum costs more than one seat in each circle, for any number of circles. That
   the flow is built rightly from those prices is only tested. Above 37,836 circles, or 15,446 if
@@ -129,12 +157,13 @@ out seats someone with fewer missed months.
 
 **Only tested.**
 - The flow finds the best seating for its books. So a small club's result is the best that there is,
-  and no single change would improve a larger one's. These are tried with and without missed months.
+  and no single change would improve a larger one's. These are tried with and without missed months,
+  and with and without an included book.
   - The flow and the result are compared with trying every seating, for up to 6 members and 3
     circles.
   - The flow is compared with a separate solver, for 40 members and up to 16 circles. That solver
     also tries every set of up to 4 books from 12 titles for up to 12 members, and every single
-    change for up to 40 members and 14 titles.
+    change for up to 40 members and 14 titles, or 30 and 13 with an included book.
   - The flow has to find moves that run through every one of up to 61 circles.
   - For 200, 300 and 6,000 members, the printed circles are searched for a better seating with the
     same books. Other books aren't tried at those sizes.
