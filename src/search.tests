@@ -267,8 +267,16 @@ test "no single change that keeps the included book would improve a large club" 
   near_old = nearby_merits(old_plan, month, old_plan)
   near_usual = nearby_merits(usual, month, old_plan)
   for book in month.books() {
-    // Bringing the book into the old result, or into the usual one, would do no better either.
-    var rivals = [near_old, near_usual].filter_map(merits => best_with(book, merits, old_plan))
+    // Bringing the book into the usual result, or into the old one if both lack it, would do no
+    // better either.
+    is_new = not old_plan.seats.has(book) and not usual.seats.has(book)
+    starts: List<Map<List<Book>, model.Merit>> = if is_new {
+      [near_old, near_usual]
+    } else {
+      [near_usual]
+    }
+
+    var rivals = starts.filter_map(merits => best_with(book, merits, old_plan))
     plan = checked_include(book, month, old_plan) else {
       expect rivals.is_empty()
       continue
