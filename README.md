@@ -117,48 +117,47 @@ that the check ensures those rules, and that no result reaches the report withou
 same goes for a second check: that nobody is left out while a circle whose book they haven't ruled
 out seats someone with fewer missed months.
 
-**Proved,** for any run that finishes, from the ratings that the Python gives:
-- The search is given every ballot that the Python read, and the limits in the options. Without
-  `--past`, the ballots are unchanged.
+**Proved,** for any run that finishes, from the ratings that the Python gives. Names and titles are
+proved only as rows and columns: telling whether two spellings are the same is only tested.
+- Every ballot that the Python read is used, with the limits in the options. Without `--past`, the
+  ballots are unchanged.
 - With `--past`, each member's missed months, and whether they missed the last, are as the reports
   say. A blank becomes `no` just where a report has them reading that title, and no other mark
-  changes. Reading the reports from the file, and matching names and titles, are only tested.
+  changes. Reading the reports from the file is only tested.
 - In the report, each member appears exactly once, under their own book's title or as left out, and
-  no book has two circles. A member here is a row, and a book a column. Refusing two with the same
-  name is only tested. Those left out are under `Left out again` just if they missed last month.
-- Whatever the flow does, it gives nobody a book that they ruled out.
-- The new result never places fewer members than the old one, which is exactly what the old module
-  answered.
-- It differs from the old one only if it places more members, or as many with more missed months
+  no book has two circles. Those left out are under `Left out again` just if they missed last month.
+- The search gives nobody a book that they ruled out.
+- The new result never places fewer members than the old module did.
+- It differs from the old result only if it places more members, or as many with more missed months
   made up, or the same on both with a higher total rating. If anyone loses, someone gains. Neither
   is promised if the old result lacks an included book.
-- With `--include`, the report has a circle for the title that matches. If that book would have been
-  picked anyway, the result is the same. The rule for matching titles is only tested.
-- An included book is never refused if the old result has it. Any other that enough members would
-  read is refused only if the flow can't place as many as the old result by adding it to the old
-  books, or exchanging it for one. In a small club, the flow can't with any other books either.
-  The exit codes and the messages are only tested.
+- Every report that's printed with `--include` has a circle for that book. If it would have been
+  picked anyway, the result is the same. If the old result has it, it's never refused.
 - The figures at the end of the report are right, including who gained and lost and the missed
-  months made up. They're compared with definitions in src/welfare.stet, which share no code with
-  the search.
-- The exchanges stop only when the flow has no better seating for the same books, or with one title
-  added, dropped or exchanged. Their result is printed, unless the club is small and a better one
-  is found.
-- With up to 12 titles and 200 members, the flow has no better seating for any set of books within
-  `--books`. Both this and the last include the sets that the search skips, assuming that the flow
-  wouldn't have crashed on them. With `--include`, both are about the sets that have that book.
-  That the flow's seating is the best is only tested.
-- A point of rating costs the flow more than one loss in each circle, and a missed month or a seat
-  beyond a circle's minimum costs more than one seat in each circle, for any number of circles. That
-  the flow is built rightly from those prices is only tested. Above 37,836 circles, or 15,446 if
-  someone has missed six months, they don't fit the flow's 32 bits, and the command would crash.
+  months made up. They're compared with separate definitions, in src/welfare.stet.
 - No name or title can add a line to a list, and a report counts as a success only if all of it was
   written.
 
+**Proved, if the flow is right.** The flow is the step that seats the members once a set of books is
+chosen. That it finds the best seating, and finds one whenever there is one, is only tested. Given
+that:
+- With up to 12 titles and 200 members, no other set of books would give a better result. With
+  `--include`, that's among the sets that have the book, and so is the next rule.
+- In a larger club, reseating the members, or adding, dropping or exchanging one title, wouldn't
+  give a better result.
+- In a small club, an included book is refused only if no result with it places as many as the old
+  one, or fewer members than `--min` would read it.
+- In a larger club, less is proved: the book isn't refused if adding it to the old result's books,
+  or exchanging it for one of them, would place as many. It may be refused though changing several
+  books would have worked.
+
+The flow weighs seats, missed months, ratings and losses by giving each a price. It's proved that
+the prices are far enough apart for any number of circles, but using them rightly is only tested.
+Above 37,836 circles, or 15,446 if someone has missed six months, they'd crash the command.
+
 **Only tested.**
-- The flow finds the best seating for its books. So a small club's result is the best that there is,
-  and no single change would improve a larger one's. These are tried with and without missed months,
-  and with and without an included book.
+- The flow finds the best seating for its books. That, and the results that rest on it, are tried
+  with and without missed months, and with and without an included book.
   - The flow and the result are compared with trying every seating, for up to 6 members and 3
     circles.
   - The flow is compared with a separate solver, for 40 members and up to 16 circles. That solver
@@ -170,6 +169,7 @@ out seats someone with fewer missed months.
 - The search finishes, gives the same result on one core as on several, and never fails its checks.
   The checks refuse no lawful plan.
 - Reading the options and the ballots, and refusing blank or repeated names.
+- The messages, and which exit code each failure gets.
 - No ballot is lost to stray quotes. Two are tried at every pair of places in a small file.
 - Every report is read back with the same readers, books and people left out. That's tried with
   drawn names, names that look like the report's own lines, and every mark, space, symbol and
