@@ -699,13 +699,6 @@ test "an included title that matches nothing exits with 2" with scenarios {
   })
 }
 
-test "of two included titles the last counts, as with any option" with scenarios {
-  with_ballots(four_ballots, () => {
-    expect run_command("in --books 1 --min 2 --max 2 --include Beloved --include Emma").stdout
-      .starts_with("Reading Emma (2)\n")
-  })
-}
-
 test "a mistake in the ballots or the past months comes before one about the included book"
     with scenarios {
   options = "--books 1 --min 2 --max 2 --include {each("Solaris", "Dune")}"
@@ -723,5 +716,49 @@ test "a mistake in the ballots or the past months comes before one about the inc
 test "the help shows --include" with scenarios {
   with_ballots("", () => {
     expect run_command("--help").stdout.contains("--include TITLE")
+  })
+}
+
+fn expect_given_twice(outcome: CommandResult, option: Str) {
+  expect outcome.exit_code == 2 and outcome.stdout == ""
+  expect outcome.stderr.contains("{option} was given twice")
+}
+
+test "a second included title is refused" with scenarios {
+  with_ballots("member,Emma,Dune\nAnn,love,like\nBo,like,love\n", () => {
+    outcome = run_command("in --books 1 --min 1 --max 2 --include Emma --include Dune")
+    expect_given_twice(outcome, "--include")
+  })
+}
+
+test "a second file of past months is refused" with scenarios {
+  with_ballots("member,Emma,Dune\nAnn,love,like\nBo,like,love\n", () => {
+    scenarios.write_file("past", two_left_out)
+    scenarios.write_file("empty", "")
+    outcome = run_command("in --books 2 --min 1 --max 2 --past past --past empty")
+    expect_given_twice(outcome, "--past")
+  })
+}
+
+test "any option that's given twice is refused, before a file is read" with scenarios {
+  // None of the files exists.
+  once = "missing --books 1 --min 1 --max 1 --past 1 --include 1"
+  with_ballots("", () => {
+    for option in ["--books", "--min", "--max", "--past", "--include"] {
+      for again in ["{option} 1", "{option} 2", "{option}=1"] {
+        expect_given_twice(run_command("{once} {again}"), option)
+        expect_given_twice(run_command("{again} {once}"), option)
+      }
+    }
+  })
+}
+
+test "a second file of ballots, or a title's word outside the quotes, is refused" with scenarios {
+  with_ballots(four_ballots, () => {
+    for extra in ["in", "-- in", "--include Emma Dune"] {
+      outcome = run_command("in {two_seats} {extra}")
+      expect outcome.exit_code == 2 and outcome.stdout == ""
+      expect outcome.stderr.contains("too many arguments")
+    }
   })
 }
