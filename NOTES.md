@@ -27,6 +27,7 @@
 11. The file of past months is never written to.
 12. Every report that's printed with `--include` has a circle for that book.
 13. Naming a book that would have been picked anyway changes nothing in the report.
+14. No value on the command line is silently ignored.
 
 ## Other rules
 - The old module is legacy/reading_circles.py, with its ballots and ratings, and there's no other.
@@ -82,6 +83,5 @@
   made it a `no`.
 - A title that matches nothing is refused before the old result is worked out. An old result that
   breaks the rules exits with 4, even if the book could have no circle.
-- If `--include` is given twice, the last title counts, as with any option.
 - In a large club, a book is refused if the exchanges end with fewer placed than the old result,
   though other books might have placed enough. So the message says "the best result found".

@@ -50,7 +50,8 @@ cell with a line break inside it is refused, since that's how stray quotes swall
 It exits with 1 for a mistake in the ballots or the past months, 2 for a wrong option or a file that
 can't be read, 3 if output was lost, 4 if the old module's result breaks the rules, and 5 if the
 book that `--include` names can't have a circle. It exits with 101 if the old module crashes, or
-returns something impossible such as a rating off the scale.
+returns something impossible such as a rating off the scale. An option that's given twice is a wrong
+option, even with the same value, and is refused before any file is read.
 
 The slowest month that was tried with 12 titles and 200 members took 0.3 seconds on four cores, and
 1.1 on one. On four cores, picking 60 of 100 titles for 500 members has taken up to 17 seconds, and

@@ -133,7 +133,7 @@ fn main() -> u8 {
   // Only the command line, as with --help, can make it succeed without a report.
   claim if result == 0 { io.write_stdout returned _ or cli.report called }
 
-  options = cli.read<Options>("circles") catch e { return cli.report(e) }
+  options = cli.read<Options>("circles", reject_repeats: true) catch e { return cli.report(e) }
   text = run(options) catch failure {
     return match failure {
       BadBallots(e) => io.report(1, "circles: {system.unquoted_line(e.message)}")
