@@ -28,6 +28,8 @@
 12. Every report that's printed with `--include` has a circle for that book.
 13. Naming a book that would have been picked anyway changes nothing in the report.
 14. No value on the command line is silently ignored.
+15. A name or a title matches itself in capitals, in small letters, and with any of the four
+    apostrophes.
 
 ## Other rules
 - The old module is legacy/reading_circles.py, with its ballots and ratings, and there's no other.
@@ -49,6 +51,8 @@
 - A blank or repeated name or title is refused. That ignores case, invisible and control characters,
   U+FFFD, and the kind and number of spaces between words. Letters that only look alike, such as a
   Latin and a Cyrillic A, count as different.
+- The kinds of i are one letter under an accent too, and a dot straight above any of them is
+  ignored. Weiß matches Weiss. A tab is a control character, and not a space.
 - A line break (LF or CR) inside a cell is refused, on the line where its row starts, before any
   other complaint about that row's cells. One at the start or the end of a cell is trimmed, unless
   the rest is a whole ballot: a name, and a mark for each title. Then it's refused too.

@@ -65,8 +65,8 @@ one book a circle whatever the vote:
 
     $ tmp/main examples/ballots.csv --books 2 --min 2 --max 4 --include Persuasion
 
-Put a title of several words in quotes. Case, extra spaces and invisible characters don't matter,
-and a title that isn't on the ballots exits with 2. It works with `--past`.
+Put a title of several words in quotes. It's matched as under "The monthly routine", so case doesn't
+matter, and a title that isn't on the ballots exits with 2. It works with `--past`.
 - **The book counts as one of `--books`,** and the others may change to go with it. The promises for
   small and large clubs hold among the results that have it.
 - **If it would have been picked anyway,** the report is the same as without the option. If not, the
@@ -107,8 +107,10 @@ With `--past`:
 - **The report** lists those who were left out last month too under `Left out again`, and has a
   line such as `Missed months made up: 3 (was 1)`. The old result doesn't try to make any up.
 
-Names and titles are matched without regard to case, extra spaces or invisible characters. Any other
-change of spelling makes a new member or book.
+Names and titles are matched without regard to case, extra spaces or invisible characters. I, i, ı
+and İ are one letter, and the apostrophes ', ‘, ’ and ʼ are one character. Any other change of
+spelling makes a new member or book. Two spellings that match are refused as a repeat, on the
+ballots or in one report. The report spells names as the ballots do.
 
 ## What's proved, checked and tested
 **Checked on every run.** Each circle is within its minimum and maximum size, and there are no more
@@ -169,7 +171,9 @@ Above 37,836 circles, or 15,446 if someone has missed six months, they'd crash t
     same books. Other books aren't tried at those sizes.
 - The search finishes, gives the same result on one core as on several, and never fails its checks.
   The checks refuse no lawful plan.
-- Reading the options and the ballots, and refusing blank or repeated names.
+- Reading the options and the ballots, and refusing repeated options and blank or repeated names.
+- A name matches itself in either case, with any kind of i and any of the apostrophes. That's tried
+  with every character, and with drawn names.
 - The messages, and which exit code each failure gets.
 - No ballot is lost to stray quotes. Two are tried at every pair of places in a small file.
 - Every report is read back with the same readers, books and people left out. That's tried with
