@@ -141,7 +141,7 @@ test "everyone is seated, though it takes two other books" with scenarios {
 
     """
 
-  expect_report(ballots, "--books 2 --min 2 --max 4", report)
+  expect_report(padded(ballots, each(3, 13, 140)), "--books 2 --min 2 --max 4", report)
 }
 
 test "the favorite is given up when two other books seat everyone" with scenarios {
@@ -819,4 +819,54 @@ test "an included title matches without the dot on its İ" with scenarios {
     """
 
   expect_report(ballots, "{two_seats} --include 'ince memed'", report)
+}
+
+// Adds titles that everyone has ruled out, until there are this many.
+fn padded(ballots: Str, titles: Int) -> Text {
+  var text = ""
+  for at, row in ballots.lines() {
+    text.add(row)
+    for title in row.count(",")..titles {
+      text.add(if at == 0 { ",T{title + 1}" } else { ",no" })
+    }
+
+    text.add("\n")
+  }
+
+  text
+}
+
+test "an included book isn't refused because of titles that everyone ruled out" with scenarios {
+  ballots = """
+    member,A,B,C,X,Y,Z
+    Ann,love,no,no,no,no,like
+    Bo,love,no,no,like,no,no
+    Cy,no,love,no,like,no,no
+    Dee,no,love,no,no,like,no
+    Eli,no,no,love,no,like,no
+    Fay,no,no,love,no,no,like
+    """
+
+  report = """
+    Reading X (2)
+      Bo
+      Cy
+
+    Reading Y (2)
+      Dee
+      Eli
+
+    Reading Z (2)
+      Ann
+      Fay
+
+    Against the old result
+      Members placed: 6 of 6 (was 6)
+      Total rating: 12 (was 18)
+      Readers who gained: 0
+      Readers who lost: 6
+
+    """
+
+  expect_report(padded(ballots, each(12, 13, 39)), "--books 3 --min 2 --max 2 --include X", report)
 }
