@@ -55,8 +55,12 @@ pub fn books_if_allowed(month: Month, seats: [Book?]) -> List<Book>? {
 // Every set of books, in ascending order, that isn't too large.
 pub fn book_sets(month: Month) -> List<List<Book>> {
   var sets: List<List<Book>> = [[]]
-  for book in 0..month.titles.size { sets += sets.map(books => books + [Book(book)]) }
-  sets.filter(books => books.size <= month.limits.max_books)
+  for book in 0..month.titles.size {
+    sets += sets.map(books => books + [Book(book)])
+    sets.retain(books => books.size <= month.limits.max_books)
+  }
+
+  sets
 }
 
 // Every way to give each member a book that they haven't ruled out, or none.

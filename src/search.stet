@@ -45,7 +45,16 @@ pub spec fn has_required(books: [Book], required: Book?) -> Bool {
   if required is some(book) { books.has(book) } else { true }
 }
 
-spec fn is_small(month: Month) -> Bool { month.titles.size <= 12 and month.members.size <= 200 }
+spec fn is_small(month: Month) -> Bool {
+  month.members.size <= 200 and ways_to_choose(month.limits.max_books, month.titles.size) <= 10_000
+}
+
+// The ways to choose from one to `books` of this many titles. A choice leaves the last title out,
+// or has it alone, or has it with others.
+spec fn ways_to_choose(books: Int, titles: Int) -> Int {
+  if books <= 0 or titles <= 0 { return 0 }
+  ways_to_choose(books, titles - 1) + 1 + ways_to_choose(books - 1, titles - 1)
+}
 
 // The flow has no seating for these books that ranks above `plan`.
 pub spec fn flow_cannot_beat(plan: Plan, books: [Book], month: Month, old_plan: Plan) -> Bool {

@@ -252,12 +252,37 @@ test "no other books would do better beside the included one in a small club" (
 ) {
   month = draw.club(members: 3 * books, titles: titles, books: books, sizes: (3, 3 + Int(has_room)))
   old_plan = old_module.old_plan(month)
+  expect_best_with_each_book(month, old_plan, merits_of_every_set(month, old_plan))
+}
+
+fn merits_of_every_set(month: Month, old_plan: Plan) -> Map<List<Book>, model.Merit> {
   var merits = Map<List<Book>, model.Merit>()
   for set in model.book_sets(month) {
     if chairs.best_merit(month, set, old_plan.seats) is some(best) { merits[set] = best }
   }
 
-  expect_best_with_each_book(month, old_plan, merits)
+  merits
+}
+
+type ManyTitles = Int where 13 <= it <= 20
+
+test "with many titles and few books, no result is better and no included book is missed" (
+  draw: Draw,
+  titles: ManyTitles,
+  has_third_book: Bool,
+  has_room: Bool,
+  pick: u8,
+) {
+  books = 2 + Int(has_third_book)
+  month = draw.club(members: 3 * books, titles: titles, books: books, sizes: (3, 3 + Int(has_room)))
+  (old_plan, plan) = old_and_new(month)
+  merits = merits_of_every_set(month, old_plan)
+  expect merits.values().max() == model.merit(month, plan.seats, old_plan.seats)
+
+  book = Int(pick) % titles
+  included = checked_include(book, month, old_plan)
+  expect included.map(found => model.merit(month, found.seats, old_plan.seats))
+    == best_with(book, merits, old_plan)
 }
 
 test "no single change that keeps the included book would improve a large club" (draw: Draw) {
