@@ -1,10 +1,10 @@
 # Notes
 
 ## Open questions
-- **May `--include` place fewer members than the old result?** The ticket lets the rating and the
-  missed months made up fall, but doesn't name the members placed, and SPEC.md says never. Taken as
-  no: rule 4 stands, and the command exits with 5 and gives both counts. So a book can be refused
-  though enough members would read it.
+- **Which tie is printed, when a book that's picked anyway is included in a small club of more than
+  12 titles?** A report that was one of the best before that club counted as small should stay the
+  same, but rule 13 wants the report without the option, which may now be another of the best.
+  Including each of two such books could give two reports, so both can't always hold. Rule 13 wins.
 
 ## What must always hold
 1. No circle is smaller than the minimum or larger than the maximum.
@@ -15,10 +15,11 @@
 6. The result differs from the old one only if the community is better off. That's judged of the
    result as a whole, and not of each move. It doesn't apply if the old result lacks the book that
    `--include` names.
-7. With up to 12 titles and 200 members, no result that keeps the rules is better than the one
-   printed. Better means more members placed, then more missed months made up, then a higher total
-   rating, then fewer who lost. Rule 6 goes by that order too. With `--include`, only the
-   results that have that book count.
+7. In a small club, no result that keeps the rules is better than the one printed. A small club has
+   up to 200 members, and at most 10,000 ways to choose from one to `--books` of its titles. Better
+   means more members placed, then more missed months made up, then a higher total rating, then
+   fewer who lost. Rule 6 goes by that order too. With `--include`, only the results that have that
+   book count, and it's refused only if none keeps the rules.
 8. Two members' rows are never read as one ballot, and no member's row is read as part of a title.
 9. In a club of any size, nobody is left out while a circle whose book they haven't ruled out seats
    someone with fewer missed months.
@@ -45,6 +46,7 @@
   as `no`, for the old result too, if any past report has them reading that title.
 - Sign-up order gives no right to a seat. When seats are short, they go to those who have missed the
   most months, and then to the keenest readers.
+- Titles that everyone ruled out count towards a small club's 10,000 ways.
 - If changing one title at a time finds one of the best results, that's the one that's printed.
 - The same ballots and options always give the same result.
 - Circles are listed in the ballot's order, and members in sign-up order.

@@ -9,10 +9,17 @@ one title at a time, and reassigns the readers by minimum-cost flow after each. 
 that gives a better result: the most members placed, then the most missed months made up, then the
 highest total rating, and then the fewest readers losing. What it promises depends on the size of
 the club:
-- **With at most 12 titles and at most 200 members,** it goes on to try every set of books. No
-  result that keeps the rules is better than the one that's printed.
-- **With more titles or more members,** it stops when no single change helps, so a better set of
-  books may still exist.
+- **In a small club,** it goes on to try every set of books. No result that keeps the rules is
+  better than the one that's printed.
+- **In a large club,** it stops when no single change helps, so a better set of books may still
+  exist.
+
+A club is small if it has at most 200 members, and there are at most 10,000 ways to choose from one
+to `--books` of the titles on the ballots:
+
+| `--books` | 1 | 2 | 3 | 4 | 5 | 6 | 7 | any |
+|-|-|-|-|-|-|-|-|-|
+| Titles, at most | 10,000 | 140 | 39 | 22 | 17 | 15 | 14 | 13 |
 
 ## Running it
 Build it with `stet build`, which needs Python 3.11 or later and a C compiler. Keep the folder
@@ -75,8 +82,8 @@ matter, and a title that isn't on the ballots exits with 2. It works with `--pas
   months made up may be lower, and readers may lose with nobody gaining.
 - **It still never places fewer members than the old result.** If the best result that's found with
   the book would, or if fewer members than `--min` would read it, there's no report. The command
-  says why, and exits with 5. Other limits may make room for it. With more than 12 titles or 200
-  members, the search can miss a set of books that would have placed enough.
+  says why, and exits with 5. Other limits may make room for it. In a large club, the search can
+  miss a set of books that would have placed enough.
 
 ## The monthly routine
 `--past FILE` remembers earlier months, so that the same people aren't always left out. The file
@@ -86,6 +93,7 @@ holds the command's own reports, oldest first. Start it once, empty or with any 
 
 Then each month:
 1. Make the report. The command never changes past.txt, so you can do this as often as you like.
+   Leave anyone who's away off the ballots, since ruling out every title counts as a missed month.
 
        $ tmp/main ballots.csv --books 2 --min 2 --max 4 --past past.txt > report.txt
 
@@ -144,8 +152,8 @@ proved only as rows and columns: telling whether two spellings are the same is o
 **Proved, if the flow is right.** The flow is the step that seats the members once a set of books is
 chosen. That it finds the best seating, and finds one whenever there is one, is only tested. Given
 that:
-- With up to 12 titles and 200 members, no other set of books would give a better result. With
-  `--include`, that's among the sets that have the book, and so is the next rule.
+- In a small club, no other set of books would give a better result. With `--include`, that's among
+  the sets that have the book, and so is the next rule.
 - In a larger club, reseating the members, or adding, dropping or exchanging one title, wouldn't
   give a better result.
 - In a small club, an included book is refused only if no result with it places as many as the old
@@ -164,8 +172,8 @@ Above 37,836 circles, or 15,446 if someone has missed six months, they'd crash t
   - The flow and the result are compared with trying every seating, for up to 6 members and 3
     circles.
   - The flow is compared with a separate solver, for 40 members and up to 16 circles. That solver
-    also tries every set of up to 4 books from 12 titles for up to 12 members, and every single
-    change for up to 40 members and 14 titles, or 30 and 13 with an included book.
+    also tries every set of up to 4 books from 12 titles, or 3 from 20, for up to 12 members, and
+    every single change for up to 40 members and 16 titles, or 30 and 23 with an included book.
   - The flow has to find moves that run through every one of up to 61 circles.
   - For 200, 300 and 6,000 members, the printed circles are searched for a better seating with the
     same books. Other books aren't tried at those sizes.

@@ -25,6 +25,17 @@ pub fn with_missed(take month: Month, missed: Str) -> Month {
   month
 }
 
+// Adds this many titles that nobody would read, which can make a small club a large one.
+pub fn with_titles_ruled_out(month: Month, count: Size) -> Month {
+  Month {
+    ..month,
+    titles: month.titles + List.filled_by(count, at => "unread {at}"),
+    members: month.members.map(member => {
+      Member { ..member, ratings: member.ratings + List.filled(count, none) }
+    }),
+  }
+}
+
 // "AB-" gives the first member A and the second B, and leaves the third out.
 pub fn plan_of(seats: Str) -> Plan {
   Plan { seats: seats.bytes.map(seat => if seat == '-' { none } else { some(Book(seat - 'A')) }) }

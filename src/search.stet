@@ -11,9 +11,14 @@ import ./welfare {
   readers_willing, somebody_gains, circle_is_willing,
 }
 
-// The limits of a small club. Each title more would double the sets of books to try.
-const max_small_titles = 12
+// The limits of a small club. The set with no books isn't counted.
+const max_small_sets = 10_000
 const max_small_members = 200
+
+// Up to this many titles, the search for an included book sets out from the usual result. With
+// more, it sets out from the exchanges' result. In a small club that only decides ties, but an
+// organiser's report mustn't change to another that's just as good.
+const max_titles_to_follow_usual = 12
 
 // If a book is required, only the plans that have a circle for it count.
 type Search { month: Month, old_plan: Plan, required: Book?, best: Plan, best_score: Score }
@@ -155,7 +160,7 @@ pub fn improve(month: Month, old_plan: Plan) -> Plan {
         old_plan,
       ))
 
-  best = best_from(Search.from_old(month, old_plan, none))
+  best = exchange_titles(Search.from_old(month, old_plan, none)).finish()
 
   // The search keeps the rules, so the ballots give each of its seats a worth.
   proof lawful_is_readable(best, month)
@@ -227,11 +232,15 @@ pub fn include(book: Book, month: Month, old_plan: Plan) -> Plan {
   }
 
   // Another search could break a tie another way, or stop at other books.
-  usual = improve(month, old_plan)
+  exchanged = exchange_titles(Search.from_old(month, old_plan, none))
+  usual = exchanged.finish()
   if usual.circle_size(book) > 0 { return usual }
   prove not has_circle(usual, book)
 
-  var start = if old_plan.circle_size(book) > 0 {
+  lead = if month.titles.size <= max_titles_to_follow_usual { usual } else { exchanged.best }
+  var start = if lead.circle_size(book) > 0 {
+    Search { ..exchanged, required: book }
+  } else if old_plan.circle_size(book) > 0 {
     Search.from_old(month, old_plan, book)
   } else {
     Search.from_one_circle(month, old_plan, book)
@@ -248,9 +257,9 @@ pub fn include(book: Book, month: Month, old_plan: Plan) -> Plan {
     }
   }
 
-  start.try_each(exchanges(month, usual.books(month), book))
+  start.try_each(exchanges(month, lead.books(month), book))
 
-  best = best_from(start)
+  best = exchange_titles(start).finish()
   proof lawful_is_readable(best, month)
   proof lawful_is_readable(old_plan, month)
   proof placed_is_readers_placed(best, month)
@@ -278,35 +287,28 @@ fn Search.from_one_circle(month: Month, old_plan: Plan, book: Book) -> Search {
   Search { month, old_plan, required: book, best, best_score: Score.of(best, month, old_plan) }
 }
 
-fn best_from(start: Search) -> Plan {
-  spec old_plan = start.old_plan
-  spec required = start.required
-  claim result.keeps_rules(start.month) and has_circle(result, required)
-  claim is_fair(result, start.month)
-  claim result == start.best or ranks_above(result, start.best, start.month, old_plan)
-  claim if has_circle(old_plan, required) {
-    result == old_plan or is_better_off(result, old_plan, start.month)
+// Returns the best plan, after trying every set of books if the club is small.
+fn Search.finish(self) -> Plan {
+  claim result.keeps_rules(@month) and has_circle(result, @required)
+  claim is_fair(result, @month)
+  claim if has_circle(@old_plan, @required) {
+    result == @old_plan or is_better_off(result, @old_plan, @month)
   }
 
-  claim result == exchange_titles(start).best
-    or (is_small(start.month)
-      and ranks_above(result, exchange_titles(start).best, start.month, old_plan))
-  claim if is_small(start.month) {
+  claim result == @best or (is_small(@month) and ranks_above(result, @best, @month, @old_plan))
+  claim if is_small(@month) {
     every books: List<Book> {
-      if is_book_set(books, start.month) and has_required(books, required) {
-        flow_cannot_beat(result, books, start.month, old_plan)
+      if is_book_set(books, @month) and has_required(books, @required) {
+        flow_cannot_beat(result, books, @month, @old_plan)
       }
     }
   }
 
-  month = start.month
-  var search = exchange_titles(start)
-  if month.titles.size <= max_small_titles and month.members.size <= max_small_members {
-    search.try_each(book_sets(month))
-  }
+  var search = copy self
+  if book_sets(@month) is some(sets) { search.try_each(sets) }
 
   // The best seating for any books passes nobody over, but the flow isn't proved to find it.
-  if search.best.passes_anyone_over(month) { panic("the flow gave a seat out of turn") }
+  if search.best.passes_anyone_over(@month) { panic("the flow gave a seat out of turn") }
 
   search.best
 }
@@ -439,10 +441,16 @@ fn exchanges(month: Month, books: [Book], incoming: Book?) -> List<List<Book>> {
     .filter(exchanged => exchanged.size <= month.limits.max_books)
 }
 
-fn book_sets(month: Month) -> List<List<Book>> {
-  claim every books: List<Book> {
-    if is_book_set(books, month) { result.has(books) }
+// Every set of books, or none if the club is too large to try them all.
+fn book_sets(month: Month) -> List<List<Book>>? {
+  claim (result is not none) == is_small(month)
+  claim if result is some(sets) {
+    every books: List<Book> {
+      if is_book_set(books, month) { sets.has(books) }
+    }
   }
+
+  if month.members.size > max_small_members { return none }
 
   var sets: List<List<Book>> = [[]]
   for title in 0..month.titles.size {
@@ -464,6 +472,7 @@ fn book_sets(month: Month) -> List<List<Book>> {
     }
 
     sets += with_title
+    if sets.size - 1 > max_small_sets { return none }
   }
 
   sets

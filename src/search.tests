@@ -1,7 +1,8 @@
 import ./chairs
 import ./model
+import ./month { Positive }
 import ./old_module
-import ./samples { Draw, month_of, plan_of, with_missed }
+import ./samples { Draw, month_of, numbered_month, plan_of, with_missed, with_titles_ruled_out }
 
 fn old_and_new(month: Month) -> (Plan, Plan) {
   old_plan = old_module.old_plan(month)
@@ -97,10 +98,32 @@ fn placed_in_padded_club(titles: Int, members: Int) -> Int {
   old_and_new(month).1.placed()
 }
 
-test "a club is small with up to 12 titles and 200 members" {
-  expect placed_in_padded_club(each(3, 12), each(4, 200)) == 4
-  expect placed_in_padded_club(13, each(4, 200)) == 2
-  expect placed_in_padded_club(each(3, 12), 201) == 2
+test "a club is small with two books from up to 140 titles, and up to 200 members" {
+  members = each(4, 200)
+  for titles in [3, 12, 13, 140] { expect placed_in_padded_club(titles, members) == 4 }
+  expect placed_in_padded_club(141, members) == 2
+  for titles in [3, 12] { expect placed_in_padded_club(titles, 201) == 2 }
+}
+
+// Not counting the set with no books.
+fn sets_tried(titles: Size, books: Positive) -> Int? {
+  month = numbered_month([List.filled(titles, none)], books: books, sizes: (1, 1))
+  (try book_sets(month)).size - 1
+}
+
+test sets_tried {
+  10_000, 1           => 10_000
+  10_001, 1           => none
+  140, 2              => 9870
+  141, 2              => none
+  39, 3               => 9919
+  40, 3               => none
+  22, 4               => 9108
+  23, 4               => none
+  14, 7               => 9907
+  14, 8               => none
+  13, Int.max_value() => 8191
+  5000, 5000          => none
 }
 
 fn expect_no_single_change_helps(month: Month) {
@@ -120,7 +143,8 @@ fn nearby_merits(plan: Plan, month: Month, old_plan: Plan) -> Map<List<Book>, mo
   for some_books in kept {
     var nearby: List<List<Book>> = [some_books]
     for title in 0..month.titles.size {
-      if not books.has(title) { nearby.push(some_books + [Book(title)]) }
+      has_reader = month.members.any(member => member.ratings[title] is not none)
+      if has_reader and not books.has(title) { nearby.push(some_books + [Book(title)]) }
     }
 
     for others in nearby.filter(set => set.size <= month.limits.max_books) {
@@ -136,11 +160,11 @@ test "no single change would improve a tiny club" (draw: Draw) {
 }
 
 test "no single change would improve a club of 40" (draw: Draw) {
-  expect_no_single_change_helps(draw.club(members: 40, titles: 14, books: 6, sizes: (5, 8)))
+  expect_no_single_change_helps(draw.club(members: 40, titles: 16, books: 6, sizes: (5, 8)))
 }
 
 test "no single change would help when seats are short" (draw: Draw) {
-  expect_no_single_change_helps(draw.club(members: 30, titles: 14, books: 6, sizes: (2, 3)))
+  expect_no_single_change_helps(draw.club(members: 30, titles: 16, books: 6, sizes: (2, 3)))
 }
 
 test "no single change would help when there are too few members for every book" (draw: Draw) {
@@ -148,7 +172,7 @@ test "no single change would help when there are too few members for every book"
 }
 
 test "nobody is passed over in a club that's too large to try every set of books" (seed: u64) {
-  (members, titles) = each((30, 13), (201, 4))
+  (members, titles) = each((30, 40), (201, 4))
   draw = Draw { seed, has_past: true }
   month = draw.club(members: members, titles: titles, books: 3, sizes: (2, members / 5))
   expect_nobody_passed_over(month, old_and_new(month).1.seats)
@@ -196,7 +220,7 @@ test "if the old result has the included book, a tie still moves nobody" {
 }
 
 test "a large club finds room for an included book that no single exchange can bring in" {
-  ballots = ["3x2x", "3xx1", "x31x", "x3x2"].map(marks => marks.pad_end(13, 'x'))
+  ballots = ["3x2x", "3xx1", "x31x", "x3x2"].map(marks => marks.pad_end(141, 'x'))
   month = month_of(ballots.map(ballot => ballot[..]), books: 2, sizes: (2, 2))
   expect include(2, month, plan_of("AABB")) == plan_of("CDCD")
 }
@@ -287,11 +311,12 @@ test "with many titles and few books, no result is better and no included book i
 
 test "no single change that keeps the included book would improve a large club" (draw: Draw) {
   (members, sizes) = each((12, (3, 3)), (30, (2, 3)), (20, (4, 6)))
-  month = draw.club(members: members, titles: 13, books: 4, sizes: sizes)
+  voted_on = draw.club(members: members, titles: 13, books: 4, sizes: sizes)
+  month = with_titles_ruled_out(voted_on, 10)
   (old_plan, usual) = old_and_new(month)
   near_old = nearby_merits(old_plan, month, old_plan)
   near_usual = nearby_merits(usual, month, old_plan)
-  for book in month.books() {
+  for book in voted_on.books() {
     // Bringing the book into the usual result, or into the old one if both lack it, would do no
     // better either.
     is_new = not old_plan.seats.has(book) and not usual.seats.has(book)
@@ -313,4 +338,39 @@ test "no single change that keeps the included book would improve a large club" 
 
     expect rivals.max() == model.merit(month, plan.seats, old_plan.seats)
   }
+}
+
+// Several results are the best in each of the next months. The one that's expected is the one that
+// organisers have been given before.
+
+test "with up to 12 titles, an included book's tie is settled from the usual result" {
+  ballots = ["xxxx00xxxxxx", "xxx0x00xxxxx", "3xxxx0xxxx33", "xxx00xx3xxxx"]
+  month = month_of(ballots, books: 3, sizes: (1, 3))
+  expect include(3, month, plan_of("--AH")) == plan_of("FDFH")
+}
+
+test "with more titles, an included book's tie is settled from the exchanges' result" {
+  ballots = [
+    "x0xxxxxxx000xx", "3x3x03x3xx3xxx", "x03x0xxx33xxx0", "0xx3xxxxxxx30x", "xxxx3x0xxxxxx0",
+  ]
+  month = month_of(ballots, books: 3, sizes: (1, 3))
+  expect include(0, month, plan_of("-CCD-")) == plan_of("JAJAE")
+}
+
+test "with more titles, the exchanges' result stands if it's the best with the included book" {
+  ballots = [
+    "0xxx0xxx30x0003", "00xxxxx03xx0x3x", "xx3x0x3xx3x3xxx", "0xxxx0xxx03x00x", "0xxx0xxxxx0x0xx",
+  ]
+  month = month_of(ballots, books: 2, sizes: (2, 4))
+  expect exchanged(month, plan_of("II---")) == plan_of("AAJJA")
+  expect improve(month, plan_of("II---")) == plan_of("LLLKK")
+  expect include(9, month, plan_of("II---")) == plan_of("AAJJA")
+}
+
+test "books that are picked anyway give one result, though their own searches would tie two ways" {
+  ballots = ["xxx3x3xxxxxxx", "0xxxxx03xxxxx", "000x3xxxxxxxx", "3x03x30x33xx0", "xx3xx0x30xxxx"]
+  month = month_of(ballots, books: 2, sizes: (2, 3))
+  (old_plan, usual) = old_and_new(month)
+  expect usual == plan_of("FAAAF")
+  expect include(each(0, 5), month, old_plan) == usual
 }
