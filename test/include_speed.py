@@ -45,3 +45,12 @@ report = check_speed(books=110, min_size=5, max_size=12)
 
 # Many results tie here. This is the one that organisers have been given before.
 assert hashlib.sha256(report).hexdigest().startswith("645531c1ccdaf982")
+
+# Each drawn club is tried with seats to spare, with just enough, so that Visit's circle has to be
+# full, and with a minimum that's hard to reach.
+for seed in range(3):
+    rng = random.Random(seed)
+    books, size = rng.randint(40, 60), rng.randint(8, 12)
+    write_ballots(rng, books * size, books + rng.randint(30, 50))
+    for min_size, max_size in [(rng.randint(1, 5), size + 2), (5, size), (size - 1, size + 3)]:
+        check_speed(books=books, min_size=min_size, max_size=max_size)
