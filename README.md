@@ -77,7 +77,11 @@ matter, and a title that isn't on the ballots exits with 2. It works with `--pas
 - **The book counts as one of `--books`,** and the others may change to go with it. The promises for
   small and large clubs hold among the results that have it.
 - **If it would have been picked anyway,** the report is the same as without the option. If not, the
-  search runs a second time, so it can take about twice as long.
+  search runs a second time. In 230 drawn clubs that took at most 2.1 times as long, and 1,000
+  members with 150 titles took 2 seconds in place of 1.3.
+- **It can be much slower if its only readers are needed to fill another circle.** The worst that
+  was measured, on ballots built that way, was 24 times as long: 116 seconds in place of 5, for
+  2,000 members and 200 titles.
 - **If the old result lacks the book, the new one may be worse.** The total rating or the missed
   months made up may be lower, and readers may lose with nobody gaining.
 - **It still never places fewer members than the old result.** If the best result that's found with
@@ -177,6 +181,8 @@ Above 37,836 circles, or 15,446 if someone has missed six months, they'd crash t
   - The flow has to find moves that run through every one of up to 61 circles.
   - For 200, 300 and 6,000 members, the printed circles are searched for a better seating with the
     same books. Other books aren't tried at those sizes.
+- `--include` takes at most three times as long on evenly drawn ballots, for a book that everyone
+  left blank. That's tried with up to 1,000 members.
 - The search finishes, gives the same result on one core as on several, and never fails its checks.
   The checks refuse no lawful plan.
 - Reading the options and the ballots, and refusing repeated options and blank or repeated names.

@@ -1,6 +1,7 @@
 // Picks the books. It starts from the old result, and exchanges titles for as long as that helps.
 // In a small club, it then tries every set of books.
 import parallel
+import ./ceiling
 import ./month { Book, Month }
 import ./plan { Plan }
 import ./score { Score, describes }
@@ -57,8 +58,17 @@ spec fn is_small(month: Month) -> Bool {
 // The ways to choose from one to `books` of this many titles. A choice leaves the last title out,
 // or has it alone, or has it with others.
 spec fn ways_to_choose(books: Int, titles: Int) -> Int {
+  claim result >= 0
+
   if books <= 0 or titles <= 0 { return 0 }
   ways_to_choose(books, titles - 1) + 1 + ways_to_choose(books - 1, titles - 1)
+}
+
+proof fn more_titles_more_ways(books: Int, fewer: Int, titles: Int) {
+  require 0 <= fewer <= titles
+  claim ways_to_choose(books, fewer) <= ways_to_choose(books, titles)
+
+  if fewer < titles { more_titles_more_ways(books, fewer, titles - 1) }
 }
 
 // The flow has no seating for these books that ranks above `plan`.
@@ -234,6 +244,10 @@ pub fn include(book: Book, month: Month, old_plan: Plan) -> Plan {
   // Another search could break a tie another way, or stop at other books.
   exchanged = exchange_titles(Search.from_old(month, old_plan, none))
   usual = exchanged.finish()
+  proof lawful_is_readable(usual, month)
+  proof lawful_is_readable(old_plan, month)
+  proof placed_is_readers_placed(usual, month)
+  proof placed_is_readers_placed(old_plan, month)
   if usual.circle_size(book) > 0 { return usual }
   prove not has_circle(usual, book)
 
@@ -261,9 +275,7 @@ pub fn include(book: Book, month: Month, old_plan: Plan) -> Plan {
 
   best = exchange_titles(start).finish()
   proof lawful_is_readable(best, month)
-  proof lawful_is_readable(old_plan, month)
   proof placed_is_readers_placed(best, month)
-  proof placed_is_readers_placed(old_plan, month)
   prove readers_placed(near_old, month) <= readers_placed(best, month)
   if best.placed() < old_plan.placed() {
     fail NoCircle { title, obstacle: :fewer_placed(best.placed(), old_plan.placed()) }
@@ -374,7 +386,7 @@ fn Search.try_each(edit self, choices: [List<Book>]) {
 }
 
 // Seats the readers, unless these books lack the required one, or wouldn't be an improvement even
-// if everyone got their favorite of them. That test is much quicker than a flow.
+// if everyone who could be spared from it got their favorite. That's much quicker than a flow.
 fn Search.try_books(self, books: [Book]) -> Plan? {
   claim if result is some(plan) {
     is_readable(plan, @month)
@@ -393,6 +405,18 @@ fn Search.try_books(self, books: [Book]) -> Plan? {
     }
 
     return none
+  }
+
+  // If the required book is nobody's favorite, the favorites beat every plan that has it.
+  if @required is some(book) {
+    needed = ceiling.readers_needed(books, @best_score.placed, @month)
+    if not ceiling.with_readers(book, needed, favorites, @month, @old_plan).beats(@best_score) {
+      proof if seating.seat_readers(@month, books, @old_plan) is some(plan) {
+        ceiling.has_readers_needed(plan, book, books, @best_score.placed, @month)
+      }
+
+      return none
+    }
   }
 
   seating.seat_readers(@month, books, @old_plan)
@@ -454,6 +478,11 @@ fn book_sets(month: Month) -> List<List<Book>>? {
 
   var sets: List<List<Book>> = [[]]
   for title in 0..month.titles.size {
+    invariant sets.size == 1 + ways_to_choose(month.limits.max_books, title) <= 1 + max_small_sets
+    invariant every most in 0..month.limits.max_books {
+      sets.count(books => books.size <= most) == 1 + ways_to_choose(most, title)
+    }
+
     invariant every books: List<Book> {
       if is_book_set(books, month) and books.all(book => book < title) { sets.has(books) }
     }
@@ -472,7 +501,10 @@ fn book_sets(month: Month) -> List<List<Book>>? {
     }
 
     sets += with_title
-    if sets.size - 1 > max_small_sets { return none }
+    if sets.size - 1 > max_small_sets {
+      proof more_titles_more_ways(month.limits.max_books, title + 1, month.titles.size)
+      return none
+    }
   }
 
   sets

@@ -7,7 +7,7 @@ import graph
 import ./month { Book, Month, Rating, Reader, max_rating }
 import ./plan { Plan }
 import ./score { change_between, rating_in }
-import ./welfare { is_readable, reads_only }
+import ./welfare { has_lawful_sizes, is_readable, reads_only }
 
 // The members' nodes follow these two, and then come the circles'.
 const source = 0
@@ -26,6 +26,8 @@ pub fn seat_readers(month: Month, books: [Book], old_plan: Plan) -> Plan? {
     every book in books { plan.seats.has(book) }
   }
 
+  claim if result is some(plan) { has_lawful_sizes(plan, books, month) }
+
   if books.size > month.members.size / month.limits.min_size { return none }
 
   edges = edges_for(month, books, old_plan)
@@ -43,7 +45,13 @@ pub fn seat_readers(month: Month, books: [Book], old_plan: Plan) -> Plan? {
     }
   }
 
-  if books.all(book => plan.circle_size(book) >= month.limits.min_size) { plan } else { none }
+  for book in books {
+    size = plan.circle_size(book)
+    if size < month.limits.min_size { return none }
+    if size > month.limits.max_size { panic("the flow gave a plan that breaks the rules") }
+  }
+
+  plan
 }
 
 spec fn is_offered(edge: Edge, month: Month, books: [Book]) -> Bool {

@@ -26,6 +26,12 @@ pub spec fn reads_only(plan: Plan, books: [Book]) -> Bool {
   }
 }
 
+pub spec fn has_lawful_sizes(plan: Plan, books: [Book], month: Month) -> Bool {
+  every book in books {
+    month.limits.min_size <= plan.seats.count(seat => seat == book) <= month.limits.max_size
+  }
+}
+
 // Somebody reads the required book, if there is one.
 pub spec fn has_circle(plan: Plan, required: Book?) -> Bool {
   required is none or plan.seats.has(required)
