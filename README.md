@@ -60,11 +60,17 @@ book that `--include` names can't have a circle. It exits with 101 if the old mo
 returns something impossible such as a rating off the scale. An option that's given twice is a wrong
 option, even with the same value, and is refused before any file is read.
 
-The slowest month that was tried with 12 titles and 200 members took 0.3 seconds on four cores, and
-1.1 on one. On four cores, picking 60 of 100 titles for 500 members has taken up to 17 seconds, and
-110 of 150 for 1,000 members up to 83. It was slowest when a few titles had most of the votes.
-`--past` can double those times. With ten years of reports, 12 titles and 200 members took at most
-0.7 seconds on four cores, and 2.2 on one.
+The slowest small club that was measured took 62 seconds, picking one of 10,000 titles. These are
+the slowest times for 200 members, in seconds:
+
+| | On four cores | With `--include` and ten years of `--past` | The same on one core |
+|-|-|-|-|
+| 13 to 1,000 titles | 1.4 | 5.4 | 18 |
+| 10,000 titles | 40 | 60 | 62 |
+
+On four cores, picking 60 of 100 titles for 500 members has taken up to 17 seconds, and 110 of 150
+for 1,000 members up to 83. It was slowest when a few titles had most of the votes. `--past` can
+double those times.
 
 ## A book that has to be read
 When an author is visiting, or the library has lent a set of copies, `--include TITLE` gives that

@@ -25,5 +25,9 @@ def check_include(member_count, title_count, timeout=None, **options):
 check_include(300, 50, books=12, min_size=5, max_size=10)
 check_include(6000, 5, books=3, min_size=500, max_size=1500, past=make_past(6000, 5, 8))
 
-# With one title left over, the largest small club has its sets of books tried a second time.
+# With one title left over, a small club has its sets of books tried a second time.
 check_include(200, 12, timeout=10, books=11, min_size=1, max_size=10, past=make_past(200, 12, 120))
+
+# These small clubs have nearly the most sets of books that are ever tried.
+check_include(200, 14, timeout=60, books=7, min_size=1, max_size=20)
+check_include(200, 140, timeout=60, books=2, min_size=1, max_size=50)

@@ -193,8 +193,8 @@ def main():
     check(ballot_file, books=3, min_size=500, max_size=1500)
     check(ballot_file, books=3, min_size=500, max_size=1500, past=make_past(6000, 5, 8))
 
-    # The largest club that gets every set of books tried, which may take only a few seconds. With
-    # seats this short, hardly any set can be skipped.
+    # This club gets every set of books tried, which may take only a few seconds. With seats this
+    # short, hardly any set can be skipped.
     ballot_file.write_text(make_ballots(200, 12))
     check(ballot_file, books=12, min_size=1, max_size=10, timeout=10)
 

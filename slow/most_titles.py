@@ -1,0 +1,15 @@
+#!/usr/bin/env python3
+"""Runs the small club with the most titles, with the checks of test/large.py. It takes minutes.
+
+Run it in an empty folder, with the built program's path in PROGRAM.
+"""
+import sys
+from pathlib import Path
+
+sys.dont_write_bytecode = True
+sys.path.insert(0, str(Path(__file__).resolve().parent.parent / "test"))
+from large import check, make_ballots
+
+path = Path("ballots.csv")
+path.write_text(make_ballots(200, 10_000))
+check(path, books=1, min_size=1, max_size=50, include="Title 9999")
