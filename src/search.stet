@@ -17,8 +17,8 @@ const max_small_sets = 10_000
 const max_small_members = 200
 
 // Up to this many titles, the search for an included book sets out from the usual result. With
-// more, it sets out from the exchanges' result. In a small club that only decides ties, but an
-// organiser's report mustn't change to another that's just as good.
+// more, it sets out from the exchanges' result. The choice only decides ties, but the same ballots
+// have to go on giving the same report.
 const max_titles_to_follow_usual = 12
 
 // If a book is required, only the plans that have a circle for it count.
