@@ -870,3 +870,196 @@ test "an included book isn't refused because of titles that everyone ruled out" 
 
   expect_report(padded(ballots, each(12, 13, 39)), "--books 3 --min 2 --max 2 --include X", report)
 }
+
+test "with 12 titles, an included book's tie is settled as it always was" with scenarios {
+  ballots = """
+    member,A,B,C,D,E,F,G,H,I,J,K,L
+    Ann,no,no,no,no,,,no,no,no,no,no,no
+    Bo,no,no,no,,no,,,no,no,no,no,no
+    Cy,love,no,no,no,no,,no,no,no,no,love,love
+    Dee,no,no,no,,,no,no,love,no,no,no,no
+    """
+
+  report = """
+    Reading D (1)
+      Bo
+
+    Reading F (2)
+      Ann
+      Cy
+
+    Reading H (1)
+      Dee
+
+    Against the old result
+      Members placed: 4 of 4 (was 2)
+      Total rating: 3 (was 6)
+      Readers who gained: 2
+      Readers who lost: 1
+
+    """
+
+  expect_report(ballots, "--books 3 --min 1 --max 3 --include D", report)
+}
+
+test "with 14 titles, an included book's tie is settled as it always was" with scenarios {
+  ballots = """
+    member,A,B,C,D,E,F,G,H,I,J,K,L,M,N
+    Ann,no,,no,no,no,no,no,no,no,,,,no,no
+    Bo,love,no,love,no,,love,no,love,no,no,love,no,no,no
+    Cy,no,,love,no,,no,no,no,love,love,no,no,no,
+    Dee,,no,no,love,no,no,no,no,no,no,no,love,,no
+    Eli,no,no,no,no,love,no,,no,no,no,no,no,no,
+    """
+
+  report = """
+    Reading A (2)
+      Bo
+      Dee
+
+    Reading E (1)
+      Eli
+
+    Reading J (2)
+      Ann
+      Cy
+
+    Against the old result
+      Members placed: 5 of 5 (was 3)
+      Total rating: 9 (was 9)
+      Readers who gained: 2
+      Readers who lost: 1
+
+    """
+
+  expect_report(ballots, "--books 3 --min 1 --max 3 --include A", report)
+}
+
+test "a book that's picked anyway gives the usual report, though others tie with it"
+    with scenarios {
+  ballots = """
+    member,A,B,C,D,E,F,G,H,I,J,K,L,M
+    Ann,no,no,no,love,no,love,no,no,no,no,no,no,no
+    Bo,,no,no,no,no,no,,love,no,no,no,no,no
+    Cy,,,,no,love,no,no,no,no,no,no,no,no
+    Dee,love,no,,love,no,love,,no,love,love,no,no,
+    Eli,no,no,love,no,no,,no,love,,no,no,no,no
+    """
+
+  report = """
+    Reading A (3)
+      Bo
+      Cy
+      Dee
+
+    Reading F (2)
+      Ann
+      Eli
+
+    Against the old result
+      Members placed: 5 of 5 (was 2)
+      Total rating: 6 (was 6)
+      Readers who gained: 3
+      Readers who lost: 0
+
+    """
+
+  expect_report(ballots, "--books 2 --min 2 --max 3 {each("", "--include F")}", report)
+}
+
+test "a large club makes room for a book that everyone left blank" with scenarios {
+  ballots = """
+    member,T1,T2,T3,T4,T5,T6,T7,T8,T9,T10,T11,T12,T13,T14,T15,T16,T17,T18,T19,T20,T21,T22,Visit
+    Ann,no,no,,maybe,,,no,maybe,,no,no,,maybe,no,no,maybe,no,no,no,no,maybe,no,
+    Bo,no,no,,like,,no,no,no,,no,maybe,no,no,love,no,,no,no,love,,no,maybe,
+    Cy,maybe,no,like,no,maybe,no,no,,like,maybe,,no,like,no,no,no,no,no,no,no,no,,
+    Dee,no,,no,maybe,like,like,no,no,,like,no,no,no,no,no,no,no,,no,maybe,no,no,
+    Eli,no,no,no,no,,no,no,no,no,like,no,,no,no,maybe,no,like,like,no,maybe,no,like,
+    Fay,like,no,love,no,no,,no,love,no,no,no,,maybe,no,love,love,no,like,like,like,no,no,
+    Gus,love,,like,maybe,like,no,maybe,like,,love,like,no,like,maybe,no,no,no,like,no,no,love,no,
+    Hal,no,maybe,maybe,no,,like,,,no,,maybe,maybe,no,maybe,no,love,no,maybe,love,maybe,maybe,no,
+    Ivy,maybe,maybe,maybe,no,no,no,no,,,no,love,like,maybe,maybe,no,maybe,no,no,,,no,,
+    Jo,no,love,,maybe,like,,,no,no,no,,maybe,,no,no,no,like,no,no,like,no,no,
+    """
+
+  report = """
+    Reading T3 (3)
+      Cy
+      Fay
+      Ivy
+
+    Reading T10 (3)
+      Dee
+      Eli
+      Gus
+
+    Reading T19 (2)
+      Bo
+      Hal
+
+    Reading Visit (2)
+      Ann
+      Jo
+
+    Against the old result
+      Members placed: 10 of 10 (was 8)
+      Total rating: 19 (was 17)
+      Readers who gained: 2
+      Readers who lost: 1
+
+    """
+
+  expect_report(ballots, "--books 4 --min 2 --max 3 --include Visit", report)
+}
+
+test "one `no` can keep an included book from having a circle" with scenarios {
+  with_ballots("member,Emma,Dune\nAnn,love,love\nBo,love,love\nCy,love,love\nDee,love,no\n", () => {
+    expect run_command("in --books 1 --min 2 --max 4 --include Dune") == CommandResult {
+      exit_code: 5,
+      stderr: "circles: no circle for \"Dune\": "
+        + "the best result found with it places 3 members, and the old result places 4\n",
+    }
+  })
+}
+
+test "someone is left out again when no circle can be formed" with scenarios {
+  ballots = "member,Emma\nAnn,love\nBo,\nCy,no\n"
+  stdout = """
+    No circle could be formed.
+
+    Left out (2)
+      Ann
+      Bo
+
+    Left out again (1)
+      Cy
+
+    Against the old result
+      Members placed: 0 of 3 (was 0)
+      Missed months made up: 0 (was 0)
+      Total rating: 0 (was 0)
+      Readers who gained: 0
+      Readers who lost: 0
+
+    """
+
+  expect run_with_past(ballots, cy_left_out, "--books 1 --min 3 --max 3")
+    == CommandResult { stdout }
+}
+
+test "ballots with no row of titles exit with 1" with scenarios {
+  with_ballots("Ann,love,no\nBo,like,love\nCy,no,love\n", () => {
+    expect run_command("in --books 1 --min 1 --max 2") == CommandResult {
+      exit_code: 1,
+      stderr: "circles: line 1: expected \"member\" and the titles, but this looks like a ballot\n",
+    }
+  })
+}
+
+test "a minimum above the maximum exits with 2, though the ballots are good" with scenarios {
+  with_ballots(keen_to_cool, () => {
+    outcome = run_command("in --books 1 --min 3 --max 2")
+    expect outcome.exit_code == 2 and outcome.stdout == ""
+    expect outcome.stderr.contains("--min is above --max")
+  })
+}
