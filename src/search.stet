@@ -1,8 +1,13 @@
 // Picks the books. It starts from the old result, and exchanges titles for as long as that helps.
 // In a small club, it then tries every set of books.
 import parallel
+import ./book_sets
 import ./ceiling
 import ./month { Book, Month }
+import ./optimality {
+  flow_cannot_beat, flow_places_fewer, has_required, is_book_set, is_exchange, is_settled, is_small,
+  no_exchange_helps,
+}
 import ./plan { Plan }
 import ./score { Score, describes }
 import ./seating
@@ -11,10 +16,6 @@ import ./welfare {
   is_better_off, lawful_is_readable, placed_is_readers_placed, readers_placed, readers_preferring,
   readers_willing, somebody_gains, circle_is_willing,
 }
-
-// The limits of a small club. The set with no books isn't counted.
-const max_small_sets = 10_000
-const max_small_members = 200
 
 // Up to this many titles, the search for an included book sets out from the usual result. With
 // more, it sets out from the exchanges' result. The choice only decides ties, but the same ballots
@@ -45,97 +46,6 @@ pub fn NoCircle.message(self) -> Text {
   }
 
   "no circle for \"{@title}\": {why}"
-}
-
-pub spec fn has_required(books: [Book], required: Book?) -> Bool {
-  if required is some(book) { books.has(book) } else { true }
-}
-
-spec fn is_small(month: Month) -> Bool {
-  month.members.size <= 200 and ways_to_choose(month.limits.max_books, month.titles.size) <= 10_000
-}
-
-// The ways to choose from one to `books` of this many titles. A choice leaves the last title out,
-// or has it alone, or has it with others.
-spec fn ways_to_choose(books: Int, titles: Int) -> Int {
-  claim result >= 0
-
-  if books <= 0 or titles <= 0 { return 0 }
-  ways_to_choose(books, titles - 1) + 1 + ways_to_choose(books - 1, titles - 1)
-}
-
-proof fn more_titles_more_ways(books: Int, fewer: Int, titles: Int) {
-  require 0 <= fewer <= titles
-  claim ways_to_choose(books, fewer) <= ways_to_choose(books, titles)
-
-  if fewer < titles { more_titles_more_ways(books, fewer, titles - 1) }
-}
-
-// The flow has no seating for these books that ranks above `plan`.
-pub spec fn flow_cannot_beat(plan: Plan, books: [Book], month: Month, old_plan: Plan) -> Bool {
-  if seating.seat_readers(month, books, old_plan) is some(rival) {
-    not ranks_above(rival, plan, month, old_plan)
-  } else {
-    true
-  }
-}
-
-// The flow can't beat `plan` once `incoming` has joined its books, whichever book makes way for it.
-// Either may be none, and a required book never makes way.
-pub spec fn no_exchange_helps(
-  plan: Plan,
-  incoming: Book?,
-  required: Book?,
-  month: Month,
-  old_plan: Plan,
-) -> Bool {
-  every outgoing: Book? {
-    every books: List<Book> {
-      if is_exchange(books, plan.books(month), incoming, outgoing, month)
-          and has_required(books, required) {
-        flow_cannot_beat(plan, books, month, old_plan)
-      } else {
-        true
-      }
-    }
-  }
-}
-
-// No single change helps, whichever title it brings in.
-pub spec fn is_settled(plan: Plan, required: Book?, month: Month, old_plan: Plan) -> Bool {
-  no_exchange_helps(plan, none, required, month, old_plan) and every title in 0..month.titles.size {
-    no_exchange_helps(plan, title, required, month, old_plan)
-  }
-}
-
-// The flow has no seating for these books that places as many as the old result.
-pub spec fn flow_places_fewer(books: [Book], month: Month, old_plan: Plan) -> Bool {
-  if seating.seat_readers(month, books, old_plan) is some(plan) {
-    readers_placed(plan, month) < readers_placed(old_plan, month)
-  } else {
-    true
-  }
-}
-
-pub spec fn is_exchange(
-  after: [Book],
-  before: [Book],
-  incoming: Book?,
-  outgoing: Book?,
-  month: Month,
-) -> Bool {
-  extended = if incoming is some(book) { before + [book] } else { before }
-  not (incoming is some(book) and before.has(book))
-    and not (outgoing is some(book) and not before.has(book))
-    and after == extended.filter(book => book != outgoing)
-    and after.size <= month.limits.max_books
-}
-
-// The set has no more books than were asked for, and they're in the ballot's order.
-pub spec fn is_book_set(books: [Book], month: Month) -> Bool {
-  books.size <= month.limits.max_books
-    and every book in books { book < month.titles.size }
-    and every at, book in books { books[..at].all(earlier => earlier < book) }
 }
 
 pub fn improve(month: Month, old_plan: Plan) -> Plan {
@@ -261,7 +171,7 @@ pub fn include(book: Book, month: Month, old_plan: Plan) -> Plan {
   }
 
   // Bringing the book into a good plan is a head start, unless it leaves other circles too small.
-  start.try_each(exchanges(month, old_plan.books(month), book))
+  start.try_each(book_sets.exchanges(month, old_plan.books(month), book))
   spec near_old = start.best
   prove every outgoing: Book? {
     every books: List<Book> {
@@ -271,7 +181,7 @@ pub fn include(book: Book, month: Month, old_plan: Plan) -> Plan {
     }
   }
 
-  start.try_each(exchanges(month, lead.books(month), book))
+  start.try_each(book_sets.exchanges(month, lead.books(month), book))
 
   best = exchange_titles(start).finish()
   proof lawful_is_readable(best, month)
@@ -317,7 +227,7 @@ fn Search.finish(self) -> Plan {
   }
 
   var search = copy self
-  if book_sets(@month) is some(sets) { search.try_each(sets) }
+  if book_sets.all_if_small(@month) is some(sets) { search.try_each(sets) }
 
   // The best seating for any books passes nobody over, but the flow isn't proved to find it.
   if search.best.passes_anyone_over(@month) { panic("the flow gave a seat out of turn") }
@@ -339,7 +249,7 @@ fn exchange_titles(start: Search) -> Search {
   loop {
     score_before = search.best_score
     spec plan_before = search.best
-    candidates = none_or_one_of(start.month.books())
+    candidates = book_sets.none_or_one_of(start.month.books())
     for at, incoming in candidates {
       // The rank only rises, so a pass that ends on the same score has tried everything on one
       // plan.
@@ -364,7 +274,7 @@ fn Search.try_exchanges(edit self, incoming: Book?) {
     no_exchange_helps(@best, incoming, @required, @month, @old_plan)
   }
 
-  @try_each(exchanges(@month, @best.books(@month), incoming))
+  @try_each(book_sets.exchanges(@month, @best.books(@month), incoming))
 }
 
 fn Search.try_each(edit self, choices: [List<Book>]) {
@@ -446,75 +356,4 @@ fn Search.keep_if_better(edit self, plan: Plan) {
 
   @best = plan
   @best_score = score
-}
-
-// The sets of books that come from bringing one title in and taking one out. Either half may be
-// skipped, so this also covers adding a title, dropping one, and only reassigning the readers.
-fn exchanges(month: Month, books: [Book], incoming: Book?) -> List<List<Book>> {
-  claim every outgoing: Book? {
-    every after: List<Book> {
-      if is_exchange(after, books, incoming, outgoing, month) { result.has(after) }
-    }
-  }
-
-  if incoming is some(book) and books.has(book) { return [] }
-
-  extended = if incoming is some(book) { books + [book] } else { copy books }
-  none_or_one_of(books)
-    .map(outgoing => extended.filter(book => book != outgoing))
-    .filter(exchanged => exchanged.size <= month.limits.max_books)
-}
-
-// Every set of books, or none if the club is too large to try them all.
-fn book_sets(month: Month) -> List<List<Book>>? {
-  claim (result is not none) == is_small(month)
-  claim if result is some(sets) {
-    every books: List<Book> {
-      if is_book_set(books, month) { sets.has(books) }
-    }
-  }
-
-  if month.members.size > max_small_members { return none }
-
-  var sets: List<List<Book>> = [[]]
-  for title in 0..month.titles.size {
-    invariant sets.size == 1 + ways_to_choose(month.limits.max_books, title) <= 1 + max_small_sets
-    invariant every most in 0..month.limits.max_books {
-      sets.count(books => books.size <= most) == 1 + ways_to_choose(most, title)
-    }
-
-    invariant every books: List<Book> {
-      if is_book_set(books, month) and books.all(book => book < title) { sets.has(books) }
-    }
-
-    with_title =
-      sets.filter(books => books.size < month.limits.max_books).map(books => books + [Book(title)])
-
-    // A set that ends in this title is an earlier set with the title added.
-    prove every books: List<Book> {
-      if is_book_set(books, month) and books.last() == title { with_title.has(books) }
-    } by {
-      if is_book_set(books, month) and books.last() == title {
-        spec rest = books[..books.size - 1]
-        prove sets.has(rest)
-      }
-    }
-
-    sets += with_title
-    if sets.size - 1 > max_small_sets {
-      proof more_titles_more_ways(month.limits.max_books, title + 1, month.titles.size)
-      return none
-    }
-  }
-
-  sets
-}
-
-fn none_or_one_of(books: [Book]) -> List<Book?> {
-  claim result.size == books.size + 1 and result[0] is none
-  claim every at, book in books { result[at + 1] == book }
-
-  var choices: List<Book?> = [none]
-  for book in books { choices.push(book) }
-  choices
 }

@@ -1,8 +1,7 @@
 import ./chairs
 import ./model
-import ./month { Positive }
 import ./old_module
-import ./samples { Draw, month_of, numbered_month, plan_of, with_missed, with_titles_ruled_out }
+import ./samples { Draw, month_of, plan_of, with_missed, with_titles_ruled_out }
 
 fn old_and_new(month: Month) -> (Plan, Plan) {
   old_plan = old_module.old_plan(month)
@@ -103,27 +102,6 @@ test "a club is small with two books from up to 140 titles, and up to 200 member
   for titles in [3, 12, 13, 140] { expect placed_in_padded_club(titles, members) == 4 }
   expect placed_in_padded_club(141, members) == 2
   for titles in [3, 12] { expect placed_in_padded_club(titles, 201) == 2 }
-}
-
-// Not counting the set with no books.
-fn sets_tried(titles: Size, books: Positive) -> Int? {
-  month = numbered_month([List.filled(titles, none)], books: books, sizes: (1, 1))
-  (try book_sets(month)).size - 1
-}
-
-test sets_tried {
-  10_000, 1           => 10_000
-  10_001, 1           => none
-  140, 2              => 9870
-  141, 2              => none
-  39, 3               => 9919
-  40, 3               => none
-  22, 4               => 9108
-  23, 4               => none
-  14, 7               => 9907
-  14, 8               => none
-  13, Int.max_value() => 8191
-  5000, 5000          => none
 }
 
 fn expect_no_single_change_helps(month: Month) {
