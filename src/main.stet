@@ -70,8 +70,8 @@ fn run(options: Options) -> Text {
   // The plan in the report is the search's, so what's proved of the search holds of it.
   claim before report.text(plan, reported, baseline, included) {
     if included is some(book) {
-      any search.include(required, asked, start) returned answer {
-        required == book and asked == reported and start == baseline and answer == plan
+      any search.include(named, asked, start) returned answer {
+        named == book and asked == reported and start == baseline and answer == plan
       }
     } else {
       any search.improve(asked, start) returned answer {

@@ -46,8 +46,8 @@ pub spec fn is_exchange(
     and after.size <= month.limits.max_books
 }
 
-pub spec fn has_required(books: [Book], required: Book?) -> Bool {
-  if required is some(book) { books.has(book) } else { true }
+pub spec fn has_included(books: [Book], included: Book?) -> Bool {
+  if included is some(book) { books.has(book) } else { true }
 }
 
 // The flow has no seating for these books that ranks above `plan`.
@@ -69,18 +69,18 @@ pub spec fn flow_places_fewer(books: [Book], month: Month, old_plan: Plan) -> Bo
 }
 
 // The flow can't beat `plan` once `incoming` has joined its books, whichever book makes way for it.
-// Either may be none, and a required book never makes way.
+// Either may be none, and an included book never makes way.
 pub spec fn no_exchange_helps(
   plan: Plan,
   incoming: Book?,
-  required: Book?,
+  included: Book?,
   month: Month,
   old_plan: Plan,
 ) -> Bool {
   every outgoing: Book? {
     every books: List<Book> {
       if is_exchange(books, plan.books(month), incoming, outgoing, month)
-          and has_required(books, required) {
+          and has_included(books, included) {
         flow_cannot_beat(plan, books, month, old_plan)
       } else {
         true
@@ -90,8 +90,8 @@ pub spec fn no_exchange_helps(
 }
 
 // No single change helps, whichever title it brings in.
-pub spec fn is_settled(plan: Plan, required: Book?, month: Month, old_plan: Plan) -> Bool {
-  no_exchange_helps(plan, none, required, month, old_plan) and every title in 0..month.titles.size {
-    no_exchange_helps(plan, title, required, month, old_plan)
+pub spec fn is_settled(plan: Plan, included: Book?, month: Month, old_plan: Plan) -> Bool {
+  no_exchange_helps(plan, none, included, month, old_plan) and every title in 0..month.titles.size {
+    no_exchange_helps(plan, title, included, month, old_plan)
   }
 }

@@ -5,7 +5,7 @@ import ./book_sets
 import ./ceiling
 import ./month { Book, Month }
 import ./optimality {
-  flow_cannot_beat, flow_places_fewer, has_required, is_book_set, is_exchange, is_settled, is_small,
+  flow_cannot_beat, flow_places_fewer, has_included, is_book_set, is_exchange, is_settled, is_small,
   no_exchange_helps,
 }
 import ./plan { Plan }
@@ -22,11 +22,11 @@ import ./welfare {
 // have to go on giving the same report.
 const max_titles_to_follow_usual = 12
 
-// If a book is required, only the plans that have a circle for it count.
-type Search { month: Month, old_plan: Plan, required: Book?, best: Plan, best_score: Score }
-  claim @best.keeps_rules(@month) and has_circle(@best, @required)
+// If a book is included, only the plans that have a circle for it count.
+type Search { month: Month, old_plan: Plan, included: Book?, best: Plan, best_score: Score }
+  claim @best.keeps_rules(@month) and has_circle(@best, @included)
   claim describes(@best_score, @best, @month, @old_plan)
-  claim if has_circle(@old_plan, @required) {
+  claim if has_circle(@old_plan, @included) {
     @best == @old_plan or is_better_off(@best, @old_plan, @month)
   }
 
@@ -163,7 +163,7 @@ pub fn include(book: Book, month: Month, old_plan: Plan) -> Plan {
 
   lead = if month.titles.size <= max_titles_to_follow_usual { usual } else { exchanged.best }
   var start = if lead.circle_size(book) > 0 {
-    Search { ..exchanged, required: book }
+    Search { ..exchanged, included: book }
   } else if old_plan.circle_size(book) > 0 {
     Search.from_old(month, old_plan, book)
   } else {
@@ -194,11 +194,11 @@ pub fn include(book: Book, month: Month, old_plan: Plan) -> Plan {
   best
 }
 
-fn Search.from_old(month: Month, old_plan: Plan, required: Book?) -> Search {
-  proved require old_plan.keeps_rules(month) and has_circle(old_plan, required)
+fn Search.from_old(month: Month, old_plan: Plan, included: Book?) -> Search {
+  proved require old_plan.keeps_rules(month) and has_circle(old_plan, included)
 
   best_score = Score.of(old_plan, month, old_plan)
-  Search { month, old_plan, required, best: old_plan, best_score }
+  Search { month, old_plan, included, best: old_plan, best_score }
 }
 
 fn Search.from_one_circle(month: Month, old_plan: Plan, book: Book) -> Search {
@@ -206,21 +206,21 @@ fn Search.from_one_circle(month: Month, old_plan: Plan, book: Book) -> Search {
 
   best = seating.seat_readers(month, [book], old_plan) else panic("enough members would read it")
   if not best.keeps_rules(month) { panic("the flow gave a plan that breaks the rules") }
-  Search { month, old_plan, required: book, best, best_score: Score.of(best, month, old_plan) }
+  Search { month, old_plan, included: book, best, best_score: Score.of(best, month, old_plan) }
 }
 
 // Returns the best plan, after trying every set of books if the club is small.
 fn Search.finish(self) -> Plan {
-  claim result.keeps_rules(@month) and has_circle(result, @required)
+  claim result.keeps_rules(@month) and has_circle(result, @included)
   claim is_fair(result, @month)
-  claim if has_circle(@old_plan, @required) {
+  claim if has_circle(@old_plan, @included) {
     result == @old_plan or is_better_off(result, @old_plan, @month)
   }
 
   claim result == @best or (is_small(@month) and ranks_above(result, @best, @month, @old_plan))
   claim if is_small(@month) {
     every books: List<Book> {
-      if is_book_set(books, @month) and has_required(books, @required) {
+      if is_book_set(books, @month) and has_included(books, @included) {
         flow_cannot_beat(result, books, @month, @old_plan)
       }
     }
@@ -238,11 +238,11 @@ fn Search.finish(self) -> Plan {
 fn exchange_titles(start: Search) -> Search {
   spec month = start.month
   spec old_plan = start.old_plan
-  spec required = start.required
-  claim result.month == month and result.old_plan == old_plan and result.required == required
+  spec included = start.included
+  claim result.month == month and result.old_plan == old_plan and result.included == included
 
   // It only stops when reseating, or adding, dropping or exchanging a title, wouldn't help.
-  claim is_settled(result.best, required, month, old_plan)
+  claim is_settled(result.best, included, month, old_plan)
   claim result.best == start.best or ranks_above(result.best, start.best, month, old_plan)
 
   var search = start
@@ -256,7 +256,7 @@ fn exchange_titles(start: Search) -> Search {
       invariant search.best == plan_before or ranks_above(search.best, plan_before, month, old_plan)
       invariant if search.best == plan_before {
         every tried in candidates[..at] {
-          no_exchange_helps(plan_before, tried, required, month, old_plan)
+          no_exchange_helps(plan_before, tried, included, month, old_plan)
         }
       }
 
@@ -268,45 +268,45 @@ fn exchange_titles(start: Search) -> Search {
 }
 
 fn Search.try_exchanges(edit self, incoming: Book?) {
-  claim @month == old @month and @old_plan == old @old_plan and @required == old @required
+  claim @month == old @month and @old_plan == old @old_plan and @included == old @included
   claim @best == old @best or ranks_above(@best, old @best, @month, @old_plan)
   claim if @best == old @best {
-    no_exchange_helps(@best, incoming, @required, @month, @old_plan)
+    no_exchange_helps(@best, incoming, @included, @month, @old_plan)
   }
 
   @try_each(book_sets.exchanges(@month, @best.books(@month), incoming))
 }
 
 fn Search.try_each(edit self, choices: [List<Book>]) {
-  claim @month == old @month and @old_plan == old @old_plan and @required == old @required
+  claim @month == old @month and @old_plan == old @old_plan and @included == old @included
   claim @best == old @best or ranks_above(@best, old @best, @month, @old_plan)
   claim every books in choices {
-    if has_required(books, @required) { flow_cannot_beat(@best, books, @month, @old_plan) }
+    if has_included(books, @included) { flow_cannot_beat(@best, books, @month, @old_plan) }
   }
 
   findings = parallel.map(choices, books => @try_books(books))
   for at, found in findings {
     invariant @best == old @best or ranks_above(@best, old @best, @month, @old_plan)
     invariant every books in choices[..at] {
-      if has_required(books, @required) { flow_cannot_beat(@best, books, @month, @old_plan) }
+      if has_included(books, @included) { flow_cannot_beat(@best, books, @month, @old_plan) }
     }
 
     if found is some(plan) { @keep_if_better(plan) }
   }
 }
 
-// Seats the readers, unless these books lack the required one, or wouldn't be an improvement even
+// Seats the readers, unless these books lack the included one, or wouldn't be an improvement even
 // if everyone who could be spared from it got their favorite. That's much quicker than a flow.
 fn Search.try_books(self, books: [Book]) -> Plan? {
   claim if result is some(plan) {
     is_readable(plan, @month)
-      and has_circle(plan, @required)
+      and has_circle(plan, @included)
       and seating.seat_readers(@month, books, @old_plan) == result
   } else {
-    not has_required(books, @required) or flow_cannot_beat(@best, books, @month, @old_plan)
+    not has_included(books, @included) or flow_cannot_beat(@best, books, @month, @old_plan)
   }
 
-  if @required is some(book) and not books.has(book) { return none }
+  if @included is some(book) and not books.has(book) { return none }
 
   favorites = favorites_of(@month, books)
   if not Score.of(favorites, @month, @old_plan).beats(@best_score) {
@@ -317,8 +317,8 @@ fn Search.try_books(self, books: [Book]) -> Plan? {
     return none
   }
 
-  // If the required book is nobody's favorite, the favorites beat every plan that has it.
-  if @required is some(book) {
+  // If the included book is nobody's favorite, the favorites beat every plan that has it.
+  if @included is some(book) {
     needed = ceiling.readers_needed(books, @best_score.placed, @month)
     if not ceiling.with_readers(book, needed, favorites, @month, @old_plan).beats(@best_score) {
       proof if seating.seat_readers(@month, books, @old_plan) is some(plan) {
@@ -347,7 +347,7 @@ fn favorites_of(month: Month, books: [Book]) -> Plan {
 }
 
 fn Search.keep_if_better(edit self, plan: Plan) {
-  proved require is_readable(plan, @month) and has_circle(plan, @required)
+  proved require is_readable(plan, @month) and has_circle(plan, @included)
   claim @best == if ranks_above(plan, old @best, @month, @old_plan) { plan } else { old @best }
 
   score = Score.of(plan, @month, @old_plan)

@@ -32,9 +32,9 @@ pub spec fn has_lawful_sizes(plan: Plan, books: [Book], month: Month) -> Bool {
   }
 }
 
-// Somebody reads the required book, if there is one.
-pub spec fn has_circle(plan: Plan, required: Book?) -> Bool {
-  required is none or plan.seats.has(required)
+// Somebody reads the included book, if there is one.
+pub spec fn has_circle(plan: Plan, included: Book?) -> Bool {
+  included is none or plan.seats.has(included)
 }
 
 // How many members haven't ruled a book out.
