@@ -5,11 +5,12 @@ import cli
 import io
 import system
 import ./archive { BadPast }
+import ./inclusion { NoCircle }
 import ./month { Book, Limits, Positive }
 import ./old_module { BadBallots, BrokenRules }
 import ./past
 import ./report
-import ./search { NoCircle }
+import ./search
 
 // Picks the month's books, and divides the members among them.
 data Options {
@@ -70,7 +71,7 @@ fn run(options: Options) -> Text {
   // The plan in the report is the search's, so what's proved of the search holds of it.
   claim before report.text(plan, reported, baseline, included) {
     if included is some(book) {
-      any search.include(named, asked, start) returned answer {
+      any inclusion.include(named, asked, start) returned answer {
         named == book and asked == reported and start == baseline and answer == plan
       }
     } else {
@@ -112,7 +113,7 @@ fn run(options: Options) -> Text {
 
   old_plan = old_module.old_plan(month)
   plan = if included is some(book) {
-    search.include(book, month, old_plan)
+    inclusion.include(book, month, old_plan)
   } else {
     search.improve(month, old_plan)
   }

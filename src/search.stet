@@ -5,48 +5,30 @@ import ./book_sets
 import ./ceiling
 import ./month { Book, Month }
 import ./optimality {
-  flow_cannot_beat, flow_places_fewer, has_included, is_book_set, is_exchange, is_settled, is_small,
-  no_exchange_helps,
+  flow_cannot_beat, has_included, is_book_set, is_settled, is_small, no_exchange_helps,
 }
 import ./plan { Plan }
 import ./score { Score, describes }
 import ./seating
 import ./welfare {
-  has_circle, is_fair, is_readable, no_gain_no_higher_rank, ranks_above, reads_only, worth,
-  is_better_off, lawful_is_readable, placed_is_readers_placed, readers_placed, readers_preferring,
-  readers_willing, somebody_gains, circle_is_willing,
+  has_circle, is_better_off, is_fair, is_readable, lawful_plan_counts, no_gain_no_higher_rank,
+  ranks_above, readers_placed, readers_preferring, reads_only, somebody_gains, worth,
 }
 
-// Up to this many titles, the search for an included book sets out from the usual result. With
-// more, it sets out from the exchanges' result. The choice only decides ties, but the same ballots
-// have to go on giving the same report.
-const max_titles_to_follow_usual = 12
-
-// If a book is included, only the plans that have a circle for it count.
-type Search { month: Month, old_plan: Plan, included: Book?, best: Plan, best_score: Score }
+// The best plan so far. If a book is included, only the plans that have a circle for it count.
+pub type Search {
+  pub readonly month: Month,
+  pub readonly old_plan: Plan,
+  pub readonly included: Book?,
+  pub readonly best: Plan,
+  best_score: Score,
+}
+  claim @old_plan.keeps_rules(@month)
   claim @best.keeps_rules(@month) and has_circle(@best, @included)
   claim describes(@best_score, @best, @month, @old_plan)
   claim if has_circle(@old_plan, @included) {
     @best == @old_plan or is_better_off(@best, @old_plan, @month)
   }
-
-pub data NoCircle { title: Text, obstacle: Obstacle }
-
-pub type Obstacle =
-  | too_few_readers(willing: Size, min_size: Int)
-  | fewer_placed(placed: Size, was: Size)
-
-pub fn NoCircle.message(self) -> Text {
-  why = match @obstacle {
-    :too_few_readers(willing, min_size) =>
-      "{willing.with_noun("member", "members")} would read it, and a circle needs {min_size}"
-    :fewer_placed(placed, was) =>
-      "the best result found with it places {placed.with_noun("member", "members")}, "
-        + "and the old result places {was}"
-  }
-
-  "no circle for \"{@title}\": {why}"
-}
 
 pub fn improve(month: Month, old_plan: Plan) -> Plan {
   proved require old_plan.keeps_rules(month)
@@ -81,138 +63,37 @@ pub fn improve(month: Month, old_plan: Plan) -> Plan {
       ))
 
   best = exchange_titles(Search.from_old(month, old_plan, none)).finish()
-
-  // The search keeps the rules, so the ballots give each of its seats a worth.
-  proof lawful_is_readable(best, month)
-  proof placed_is_readers_placed(best, month)
   proof somebody_gains(best, old_plan, month)
   best
 }
 
-// Returns the best plan that has a circle for this book.
-pub fn include(book: Book, month: Month, old_plan: Plan) -> Plan {
-  proved require book < month.titles.size and old_plan.keeps_rules(month)
-  claim if succeeds { has_circle(result, book) and result.keeps_rules(month) }
-  claim if succeeds {
-    result.placed() >= old_plan.placed() and is_fair(result, month)
-  }
-
-  // Naming a book that would have been picked anyway changes nothing.
-  claim if improve(month, old_plan) returns picked {
-    if has_circle(picked, book) { succeeds and result == picked }
-  }
-
-  // If the old result has the book, it's never refused, and nobody is moved for nothing.
-  claim if has_circle(old_plan, book) {
-    succeeds and (result == old_plan or is_better_off(result, old_plan, month))
-  }
-
-  // In a small club, no other books would do better beside it. In a larger one, no single change.
-  claim if succeeds and is_small(month) {
-    every books: List<Book> {
-      if is_book_set(books, month) and books.has(book) {
-        flow_cannot_beat(result, books, month, old_plan)
-      }
-    }
-  }
-
-  claim if succeeds and not is_small(month) { is_settled(result, book, month, old_plan) }
-
-  // A book that enough members would read is refused only for placing too few: in a small club with
-  // any other books, and in any club when it's added to the old ones or exchanged for one of them.
-  claim if fails and readers_willing(book, month) >= month.limits.min_size {
-    every books: List<Book> {
-      if books.has(book) and is_small(month) and is_book_set(books, month) {
-        flow_places_fewer(books, month, old_plan)
-      }
-    }
-  }
-
-  claim if fails and readers_willing(book, month) >= month.limits.min_size {
-    every outgoing: Book? {
-      every books: List<Book> {
-        if is_exchange(books, old_plan.books(month), book, outgoing, month) {
-          flow_places_fewer(books, month, old_plan)
-        }
-      }
-    }
-  }
-
-  title = month.titles[book]
-  willing = month.members.count(member => member.would_read(book))
-  prove willing == readers_willing(book, month)
-  prove every plan: Plan {
-    if plan.keeps_rules(month) and has_circle(plan, book) { willing >= month.limits.min_size }
-  } by {
-    circle_is_willing(plan, book, month)
-  }
-
-  if willing < month.limits.min_size {
-    fail NoCircle { title, obstacle: :too_few_readers(willing, month.limits.min_size) }
-  }
-
-  // Another search could break a tie another way, or stop at other books.
-  exchanged = exchange_titles(Search.from_old(month, old_plan, none))
-  usual = exchanged.finish()
-  proof lawful_is_readable(usual, month)
-  proof lawful_is_readable(old_plan, month)
-  proof placed_is_readers_placed(usual, month)
-  proof placed_is_readers_placed(old_plan, month)
-  if usual.circle_size(book) > 0 { return usual }
-  prove not has_circle(usual, book)
-
-  lead = if month.titles.size <= max_titles_to_follow_usual { usual } else { exchanged.best }
-  var start = if lead.circle_size(book) > 0 {
-    Search { ..exchanged, included: book }
-  } else if old_plan.circle_size(book) > 0 {
-    Search.from_old(month, old_plan, book)
-  } else {
-    Search.from_one_circle(month, old_plan, book)
-  }
-
-  // Bringing the book into a good plan is a head start, unless it leaves other circles too small.
-  start.try_each(book_sets.exchanges(month, old_plan.books(month), book))
-  spec near_old = start.best
-  prove every outgoing: Book? {
-    every books: List<Book> {
-      if is_exchange(books, old_plan.books(month), book, outgoing, month) {
-        books.has(book) and flow_cannot_beat(near_old, books, month, old_plan)
-      }
-    }
-  }
-
-  start.try_each(book_sets.exchanges(month, lead.books(month), book))
-
-  best = exchange_titles(start).finish()
-  proof lawful_is_readable(best, month)
-  proof placed_is_readers_placed(best, month)
-  prove readers_placed(near_old, month) <= readers_placed(best, month)
-  if best.placed() < old_plan.placed() {
-    fail NoCircle { title, obstacle: :fewer_placed(best.placed(), old_plan.placed()) }
-  }
-
-  best
-}
-
-fn Search.from_old(month: Month, old_plan: Plan, included: Book?) -> Search {
+pub fn Search.from_old(month: Month, old_plan: Plan, included: Book?) -> Search {
   proved require old_plan.keeps_rules(month) and has_circle(old_plan, included)
 
   best_score = Score.of(old_plan, month, old_plan)
   Search { month, old_plan, included, best: old_plan, best_score }
 }
 
-fn Search.from_one_circle(month: Month, old_plan: Plan, book: Book) -> Search {
-  proved require not has_circle(old_plan, book)
+// Starts with this book alone, which enough members have to be willing to read.
+pub fn Search.from_one_circle(month: Month, old_plan: Plan, book: Book) -> Search {
+  proved require old_plan.keeps_rules(month) and not has_circle(old_plan, book)
 
   best = seating.seat_readers(month, [book], old_plan) else panic("enough members would read it")
   if not best.keeps_rules(month) { panic("the flow gave a plan that breaks the rules") }
   Search { month, old_plan, included: book, best, best_score: Score.of(best, month, old_plan) }
 }
 
-// Returns the best plan, after trying every set of books if the club is small.
-fn Search.finish(self) -> Plan {
+// Goes on from the same plan, with a book that it has as the included one.
+pub fn Search.including(self, book: Book) -> Search {
+  proved require @included is none and has_circle(@best, book)
+
+  Search { ..self, included: book }
+}
+
+// Returns the best plan that was found, after trying every set of books if the club is small.
+pub fn Search.finish(self) -> Plan {
   claim result.keeps_rules(@month) and has_circle(result, @included)
-  claim is_fair(result, @month)
+  claim is_fair(result, @month) and result.placed() == readers_placed(result, @month)
   claim if has_circle(@old_plan, @included) {
     result == @old_plan or is_better_off(result, @old_plan, @month)
   }
@@ -232,10 +113,11 @@ fn Search.finish(self) -> Plan {
   // The best seating for any books passes nobody over, but the flow isn't proved to find it.
   if search.best.passes_anyone_over(@month) { panic("the flow gave a seat out of turn") }
 
+  proof lawful_plan_counts(search.best, @month)
   search.best
 }
 
-fn exchange_titles(start: Search) -> Search {
+pub fn exchange_titles(start: Search) -> Search {
   spec month = start.month
   spec old_plan = start.old_plan
   spec included = start.included
@@ -277,7 +159,7 @@ fn Search.try_exchanges(edit self, incoming: Book?) {
   @try_each(book_sets.exchanges(@month, @best.books(@month), incoming))
 }
 
-fn Search.try_each(edit self, choices: [List<Book>]) {
+pub fn Search.try_each(edit self, choices: [List<Book>]) {
   claim @month == old @month and @old_plan == old @old_plan and @included == old @included
   claim @best == old @best or ranks_above(@best, old @best, @month, @old_plan)
   claim every books in choices {

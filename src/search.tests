@@ -1,4 +1,5 @@
 import ./chairs
+import ./inclusion { NoCircle, include }
 import ./model
 import ./old_module
 import ./samples { Draw, month_of, plan_of, with_missed, with_titles_ruled_out }

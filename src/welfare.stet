@@ -113,8 +113,13 @@ pub proof fn placed_is_readers_placed(plan: Plan, month: Month) {
   }
 }
 
-pub proof fn lawful_is_readable(plan: Plan, month: Month) {
-  claim if plan.keeps_rules(month) { is_readable(plan, month) }
+// The ballots give each seat of a lawful plan a worth, so both ways to count those placed agree.
+pub proof fn lawful_plan_counts(plan: Plan, month: Month) {
+  claim if plan.keeps_rules(month) {
+    is_readable(plan, month) and plan.placed() == readers_placed(plan, month)
+  }
+
+  placed_is_readers_placed(plan, month)
 }
 
 pub proof fn circle_is_willing(plan: Plan, book: Book, month: Month) {
