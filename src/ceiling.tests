@@ -2,7 +2,7 @@
 // would be slow.
 import ./model
 import ./old_module
-import ./samples { Draw, month_of }
+import ./samples { Draw, month_of, plan_of }
 
 test "some seating reaches the ceiling, if only the one book has a limit" (draw: Draw) {
   month = draw.month()
@@ -16,10 +16,18 @@ test "some seating reaches the ceiling, if only the one book has a limit" (draw:
         .max()
       else continue
 
-    score = with_readers(0, needed, favorites, month, old_plan)
+    score = Recruiting { book: 0, favorites, month, old_plan }.ceiling(needed)
     expect (score.placed, score.made_up, score.total_rating, month.members.size - score.lost)
       == best
   }
+}
+
+test "the ceiling is everyone's favorite, less what an included book's readers give up" {
+  month = month_of(["31", "32", "30"], books: 2, sizes: (1, 3))
+  old_plan = plan_of("AA-")
+  to_beat = Score.of(old_plan, month, old_plan)
+  expect for_books([0, 1], none, to_beat, month, old_plan).total_rating == 9
+  expect for_books([0, 1], 1, to_beat, month, old_plan).total_rating == 8
 }
 
 test "a book needs its minimum, or the readers whom the other circles can't hold" {

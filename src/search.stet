@@ -11,8 +11,8 @@ import ./plan { Plan }
 import ./score { Score, describes }
 import ./seating
 import ./welfare {
-  has_circle, is_better_off, is_fair, is_readable, lawful_plan_counts, no_gain_no_higher_rank,
-  ranks_above, readers_placed, readers_preferring, reads_only, somebody_gains, worth,
+  has_circle, is_better_off, is_fair, is_readable, lawful_plan_counts, ranks_above, readers_placed,
+  readers_preferring, somebody_gains,
 }
 
 // The best plan so far. If a book is included, only the plans that have a circle for it count.
@@ -177,8 +177,7 @@ pub fn Search.try_each(edit self, choices: [List<Book>]) {
   }
 }
 
-// Seats the readers, unless these books lack the included one, or wouldn't be an improvement even
-// if everyone who could be spared from it got their favorite. That's much quicker than a flow.
+// Seats the readers, unless these books lack the included one, or their ceiling is no improvement.
 fn Search.try_books(self, books: [Book]) -> Plan? {
   claim if result is some(plan) {
     is_readable(plan, @month)
@@ -190,42 +189,10 @@ fn Search.try_books(self, books: [Book]) -> Plan? {
 
   if @included is some(book) and not books.has(book) { return none }
 
-  favorites = favorites_of(@month, books)
-  if not Score.of(favorites, @month, @old_plan).beats(@best_score) {
-    proof if seating.seat_readers(@month, books, @old_plan) is some(plan) {
-      no_gain_no_higher_rank(plan, favorites, @month, @old_plan)
-    }
-
-    return none
-  }
-
-  // If the included book is nobody's favorite, the favorites beat every plan that has it.
-  if @included is some(book) {
-    needed = ceiling.readers_needed(books, @best_score.placed, @month)
-    if not ceiling.with_readers(book, needed, favorites, @month, @old_plan).beats(@best_score) {
-      proof if seating.seat_readers(@month, books, @old_plan) is some(plan) {
-        ceiling.has_readers_needed(plan, book, books, @best_score.placed, @month)
-      }
-
-      return none
-    }
-  }
+  highest = ceiling.for_books(books, @included, @best_score, @month, @old_plan)
+  if not highest.beats(@best_score) { return none }
 
   seating.seat_readers(@month, books, @old_plan)
-}
-
-// Gives everyone their favorite of these books, whatever size that makes the circles.
-fn favorites_of(month: Month, books: [Book]) -> Plan {
-  claim is_readable(result, month)
-  claim every plan: Plan {
-    if is_readable(plan, month) and reads_only(plan, books) {
-      every reader in 0..month.members.size {
-        worth(plan, month, reader) <= worth(result, month, reader)
-      }
-    }
-  }
-
-  Plan { seats: month.members.map(member => member.favorite(books)) }
 }
 
 fn Search.keep_if_better(edit self, plan: Plan) {

@@ -136,12 +136,3 @@ pub proof fn circle_is_willing(plan: Plan, book: Book, month: Month) {
 pub proof fn somebody_gains(plan: Plan, other: Plan, month: Month) {
   claim if is_better_off(plan, other, month) { readers_preferring(plan, other, month) > 0 }
 }
-
-// If no reader prefers a plan, then it has at least as many losing too.
-pub proof fn no_gain_no_higher_rank(plan: Plan, other: Plan, month: Month, old_plan: Plan) {
-  require every reader in 0..month.members.size {
-    worth(plan, month, reader) <= worth(other, month, reader)
-  }
-
-  claim not ranks_above(plan, other, month, old_plan)
-}
