@@ -1,9 +1,9 @@
 import ./month { Positive }
-import ./samples { numbered_month }
+import ./samples { month_of }
 
 // Not counting the set with no books.
 fn sets_tried(titles: Size, books: Positive) -> Int? {
-  month = numbered_month([List.filled(titles, none)], books: books, sizes: (1, 1))
+  month = month_of(["x".repeat(titles)], books: books, sizes: (1, 1))
   (try all_if_small(month)).size - 1
 }
 

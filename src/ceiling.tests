@@ -31,7 +31,7 @@ test "the ceiling is everyone's favorite, less what an included book's readers g
 }
 
 test "a book needs its minimum, or the readers whom the other circles can't hold" {
-  ballots = List.filled(12, "000"[..])
+  ballots: List<Text> = List.filled(12, "000")
   month = month_of(ballots, books: 3, sizes: (2, 4))
   expect [0, 10, 11, 12].map(placed => readers_needed([0, 1, 2], Size(placed), month))
     == [2, 2, 3, 4]

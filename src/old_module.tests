@@ -1,6 +1,6 @@
 // These tests call the real Python, unless they set its answer.
 import ./month { Rating }
-import ./samples { Draw, month_of, plan_of }
+import ./samples { Draw, chars_where, month_of, plan_of }
 
 const limits = Limits { max_books: 1, min_size: 1, max_size: 1 }
 
@@ -149,15 +149,6 @@ test "a character that can't be seen doesn't hide a repeat" {
 test "a name or a title with nothing to see is refused" {
   expect complaint("member,A\nAnn,no\n\u{200b},love") == "the name on ballot 2 is blank"
   expect complaint("member,A,\u{feff}") == "title 2 is blank"
-}
-
-fn chars_where(is_wanted: fn(Char) -> Bool) -> List<Char> {
-  var chars = List<Char>()
-  for code in 0..=0x10ffff {
-    if Char.of(u32(code)) is some(char) and is_wanted(char) { chars.push(char) }
-  }
-
-  chars
 }
 
 fn expect_repeat(first: Str, second: Str) {

@@ -11,7 +11,7 @@ fn report_of(seats: Str) -> PastReport {
   report
 }
 
-fn members_after(ballots: [Str], reports: [Str]) -> List<Member> {
+fn members_after(ballots: [Text], reports: [Str]) -> List<Member> {
   remember(
     month_of(ballots, books: 1, sizes: (1, 1)),
     reports.map(seats => report_of(seats)),

@@ -2,7 +2,7 @@
 import unicode
 import ./archive
 import ./old_module
-import ./samples { Draw, month_of, plan_of }
+import ./samples { Draw, chars_where, month_of, plan_of }
 import ./search
 import ./spelling { visible_key }
 
@@ -61,16 +61,13 @@ test "a name or a title that looks like a line of the report is read back" {
 }
 
 test "every mark, space, symbol and control character is read back, alone or inside a name" {
-  var names = List<Text>()
-  for code in 0..=0x10ffff {
-    char = Char.of(u32(code)) else continue
+  unusual = chars_where(char => {
     is_plain = unicode.category(char) is :unassigned | :private_use | :other_letter
-    if is_plain and not char.is_unsafe_to_print() and not unicode.is_default_ignorable(char) {
-      continue
-    }
+    not is_plain or char.is_unsafe_to_print() or unicode.is_default_ignorable(char)
+  })
 
-    names += ["{char}", "e{char}\u{308}{char}"]
+  for char in unusual {
+    expect_name_read_back("{char}")
+    expect_name_read_back("e{char}\u{308}{char}")
   }
-
-  for name in names { expect_name_read_back(name) }
 }

@@ -92,9 +92,9 @@ test "no other books would do better in a small club" (
 // Only the last title and the last but two seat four, and no single change leads there from the one
 // between them. The members after those four rule out everything.
 fn placed_in_padded_club(titles: Int, members: Int) -> Int {
-  var ballots = ["3xx", "xx3", "x32", "23x"].map(marks => marks.pad_start(titles, 'x'))
-  ballots.grow_to(members, "x".repeat(titles))
-  month = month_of(ballots.map(ballot => ballot[..]), books: 2, sizes: (2, 4))
+  var ballots: List<Text> = ["3xx", "xx3", "x32", "23x"]
+  ballots.grow_to(members, "xxx")
+  month = with_titles_ruled_out(month_of(ballots, books: 2, sizes: (2, 4)), before: titles - 3)
   old_and_new(month).1.placed()
 }
 
@@ -199,8 +199,8 @@ test "if the old result has the included book, a tie still moves nobody" {
 }
 
 test "a large club finds room for an included book that no single exchange can bring in" {
-  ballots = ["3x2x", "3xx1", "x31x", "x3x2"].map(marks => marks.pad_end(141, 'x'))
-  month = month_of(ballots.map(ballot => ballot[..]), books: 2, sizes: (2, 2))
+  voted_on = month_of(["3x2x", "3xx1", "x31x", "x3x2"], books: 2, sizes: (2, 2))
+  month = with_titles_ruled_out(voted_on, after: 137)
   expect include(2, month, plan_of("AABB")) == plan_of("CDCD")
 }
 
@@ -291,7 +291,7 @@ test "with many titles and few books, no result is better and no included book i
 test "no single change that keeps the included book would improve a large club" (draw: Draw) {
   (members, sizes) = each((12, (3, 3)), (30, (2, 3)), (20, (4, 6)))
   voted_on = draw.club(members: members, titles: 13, books: 4, sizes: sizes)
-  month = with_titles_ruled_out(voted_on, 10)
+  month = with_titles_ruled_out(voted_on, after: 10)
   (old_plan, usual) = old_and_new(month)
   near_old = nearby_merits(old_plan, month, old_plan)
   near_usual = nearby_merits(usual, month, old_plan)
@@ -323,13 +323,13 @@ test "no single change that keeps the included book would improve a large club" 
 // organisers have been given before.
 
 test "with up to 12 titles, an included book's tie is settled from the usual result" {
-  ballots = ["xxxx00xxxxxx", "xxx0x00xxxxx", "3xxxx0xxxx33", "xxx00xx3xxxx"]
+  ballots: List<Text> = ["xxxx00xxxxxx", "xxx0x00xxxxx", "3xxxx0xxxx33", "xxx00xx3xxxx"]
   month = month_of(ballots, books: 3, sizes: (1, 3))
   expect include(3, month, plan_of("--AH")) == plan_of("FDFH")
 }
 
 test "with more titles, an included book's tie is settled from the exchanges' result" {
-  ballots = [
+  ballots: List<Text> = [
     "x0xxxxxxx000xx", "3x3x03x3xx3xxx", "x03x0xxx33xxx0", "0xx3xxxxxxx30x", "xxxx3x0xxxxxx0",
   ]
   month = month_of(ballots, books: 3, sizes: (1, 3))
@@ -337,7 +337,7 @@ test "with more titles, an included book's tie is settled from the exchanges' re
 }
 
 test "with more titles, the exchanges' result stands if it's the best with the included book" {
-  ballots = [
+  ballots: List<Text> = [
     "0xxx0xxx30x0003", "00xxxxx03xx0x3x", "xx3x0x3xx3x3xxx", "0xxxx0xxx03x00x", "0xxx0xxxxx0x0xx",
   ]
   month = month_of(ballots, books: 2, sizes: (2, 4))
@@ -347,7 +347,9 @@ test "with more titles, the exchanges' result stands if it's the best with the i
 }
 
 test "books that are picked anyway give one result, though their own searches would tie two ways" {
-  ballots = ["xxx3x3xxxxxxx", "0xxxxx03xxxxx", "000x3xxxxxxxx", "3x03x30x33xx0", "xx3xx0x30xxxx"]
+  ballots: List<Text> = [
+    "xxx3x3xxxxxxx", "0xxxxx03xxxxx", "000x3xxxxxxxx", "3x03x30x33xx0", "xx3xx0x30xxxx",
+  ]
   month = month_of(ballots, books: 2, sizes: (2, 3))
   (old_plan, usual) = old_and_new(month)
   expect usual == plan_of("FAAAF")

@@ -1,7 +1,7 @@
 import ./chairs
 import ./model
 import ./old_module
-import ./samples { Draw, month_of, numbered_month, plan_of, with_missed }
+import ./samples { Draw, month_of, plan_of, with_missed }
 
 test "a reader gives up a favorite to make room for someone with no other choice" {
   month = month_of(["30", "0x"], books: 2, sizes: (1, 1))
@@ -66,18 +66,18 @@ test "with many circles, the flow still finds the best seating" (
 // allow for. The next tests build such moves.
 
 // A ballot that rules out all but a book and the next one, around a ring.
-fn two_choices(title_count: Int, book: Int, rating: Rating, next_rating: Rating) -> List<Rating?> {
-  var ratings: List<Rating?> = List.filled(title_count, none)
-  ratings[(book + 1) % title_count] = next_rating
-  ratings[book] = rating
-  ratings
+fn two_choices(title_count: Int, book: Int, rating: Rating, next_rating: Rating) -> Text {
+  var marks: List<Text> = List.filled(title_count, "x")
+  marks[(book + 1) % title_count] = "{next_rating}"
+  marks[book] = "{rating}"
+  marks.join("")
 }
 
 test "a circle reaches its minimum, however many readers have to give up a favorite" {
   circles = each(2..=60)
-  var rows = List.filled_by(circles - 1, book => two_choices(circles, book, max_rating, 0))
-  rows.push(List.filled_by(circles, book => if book == 0 { some(Rating(0)) } else { none }))
-  month = numbered_month(rows, books: circles, sizes: (1, 2))
+  var ballots = List.filled_by(circles - 1, book => two_choices(circles, book, max_rating, 0))
+  ballots.push("0" + "x".repeat(circles - 1))
+  month = month_of(ballots, books: circles, sizes: (1, 2))
 
   // Only the last circle is empty, and it takes everyone's move to fill it.
   old_plan = Plan { seats: List.filled_by(circles, reader => some(Book(reader % (circles - 1)))) }
@@ -95,8 +95,8 @@ test "one more point of rating outweighs any number of losses, but an equal tota
   ratings.grow_by(winners * max_rating, (1, 0))
 
   circles = ratings.size
-  rows = List.filled_by(circles, at => two_choices(circles, at, ratings[at].0, ratings[at].1))
-  month = numbered_month(rows, books: circles, sizes: (1, 1))
+  ballots = List.filled_by(circles, at => two_choices(circles, at, ratings[at].0, ratings[at].1))
+  month = month_of(ballots, books: circles, sizes: (1, 1))
   old_plan = Plan { seats: List.filled_by(circles, reader => some(Book(reader))) }
   moved = Plan { seats: List.filled_by(circles, reader => some(Book((reader + 1) % circles))) }
   expect seat_readers(month, month.books(), old_plan)
@@ -106,10 +106,10 @@ test "one more point of rating outweighs any number of losses, but an equal tota
 test "one more missed month outweighs any loss of rating, but an equal number doesn't" {
   circles = each(2..=60)
   (missed, rival_missed) = each((1, 0), (6, 5), (6, 6))
-  var rows = List.filled_by(circles, book => two_choices(circles, book, max_rating, 0))
-  rows[circles - 1][0] = none
-  rows.push(List.filled_by(circles, book => if book == 0 { some(Rating(0)) } else { none }))
-  var month = numbered_month(rows, books: circles, sizes: (1, 1))
+  var ballots = List.filled_by(circles - 1, book => two_choices(circles, book, max_rating, 0))
+  ballots.push("x".repeat(circles - 1) + "{max_rating}")
+  ballots.push("0" + "x".repeat(circles - 1))
+  var month = month_of(ballots, books: circles, sizes: (1, 1))
   month.members[circles].missed_months = missed
   month.members[circles - 1].missed_months = rival_missed
   for reader in 0..circles - 1 { month.members[reader].missed_months = 6 }

@@ -1,15 +1,11 @@
+import ./samples { chars_where }
+
 const apostrophes: List<Text> = ["'", "\u{2018}", "\u{2019}", "\u{2bc}"]
 const kinds_of_i: List<Text> = ["I", "i", "ı", "İ", "I\u{307}", "i\u{307}"]
 
 // The characters that aren't among these have no case, and take no part in a normal form.
 fn assigned_chars() -> List<Char> {
-  var chars = List<Char>()
-  for code in 0..=0x10ffff {
-    char = Char.of(u32(code)) else continue
-    if unicode.category(char) is not :unassigned | :private_use { chars.push(char) }
-  }
-
-  chars
+  chars_where(char => unicode.category(char) is not :unassigned | :private_use)
 }
 
 fn expect_match_in_any_case(name: Str) {
