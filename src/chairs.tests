@@ -9,6 +9,16 @@ import ./samples { Draw }
 
 data Chair { book: Book, must_be_filled: Bool }
 
+// The best merit for each set of books, in ascending order, that can be read within the limits.
+pub fn best_merits(month: Month, old_seats: [Book?]) -> Map<List<Book>, Merit> {
+  var merits = Map<List<Book>, Merit>()
+  for books in model.book_sets(month) {
+    if best_merit(month, books, old_seats) is some(best) { merits[books] = best }
+  }
+
+  merits
+}
+
 // The best merit with a circle for each of these books and for no other, or none if they can't all
 // reach the minimum size.
 pub fn best_merit(month: Month, books: [Book], old_seats: [Book?]) -> Merit? {
@@ -60,8 +70,5 @@ fn gain(month: Month, reader: Int, chair: Chair, old_seats: [Book?]) -> Int {
 test "it agrees with trying every seating" (draw: Draw) {
   month = draw.month()
   old_seats = old_module.old_plan(month).seats
-  best = model.best_merits(month, old_seats)
-  for books in model.book_sets(month) {
-    expect best_merit(month, books, old_seats) == best.get(books)
-  }
+  expect best_merits(month, old_seats) == model.best_merits(month, old_seats)
 }

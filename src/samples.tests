@@ -79,6 +79,14 @@ pub fn Draw.club(
   @with_past(edit rng, month_of(ballots, books, sizes))
 }
 
+// With up to four books, a club with this many titles is small.
+pub type TitleCount = Int where 5 <= it <= 20
+
+// There are just enough members to fill the circles, which makes the best books hard to find.
+pub fn Draw.tight_club(self, titles: TitleCount, books: Positive, has_room: Bool) -> Month {
+  @club(members: 3 * books, titles: titles, books: books, sizes: (3, 3 + Int(has_room)))
+}
+
 fn Draw.with_past(self, edit rng: random.Rng, take month: Month) -> Month {
   if not @has_past { return month }
 

@@ -2,7 +2,7 @@ import ./chairs
 import ./inclusion { NoCircle, include }
 import ./model
 import ./old_module
-import ./samples { Draw, month_of, plan_of, with_missed, with_titles_ruled_out }
+import ./samples { Draw, TitleCount, month_of, plan_of, with_missed, with_titles_ruled_out }
 
 fn old_and_new(month: Month) -> (Plan, Plan) {
   old_plan = old_module.old_plan(month)
@@ -71,22 +71,16 @@ test "the result keeps the rules, and no other that keeps them is better" (draw:
   for _, best in model.best_merits(month, old_plan.seats) { expect merit >= best }
 }
 
-type TitleCount = Int where 5 <= it <= 12
-type FewBooks = Int where 2 <= it <= 4
-
 test "no other books would do better in a small club" (
   draw: Draw,
   titles: TitleCount,
-  books: FewBooks,
   has_room: Bool,
 ) {
-  // There are just enough members to fill the circles, which makes the best books hard to find.
-  month = draw.club(members: 3 * books, titles: titles, books: books, sizes: (3, 3 + Int(has_room)))
+  month = draw.tight_club(titles, books: each(2..=4), has_room: has_room)
   (old_plan, plan) = old_and_new(month)
   expect model.books_if_allowed(month, plan.seats) is not none
-
-  merits = model.book_sets(month).filter_map(set => chairs.best_merit(month, set, old_plan.seats))
-  expect merits.max() == model.merit(month, plan.seats, old_plan.seats)
+  expect chairs.best_merits(month, old_plan.seats).values().max()
+    == model.merit(month, plan.seats, old_plan.seats)
 }
 
 // Only the last title and the last but two seat four, and no single change leads there from the one
@@ -205,8 +199,7 @@ test "a large club finds room for an included book that no single exchange can b
 }
 
 // What has to hold in a club of any size. Returns none if the book is refused.
-fn checked_include(book: Book, month: Month, old_plan: Plan) -> Plan? {
-  usual = improve(month, old_plan)
+fn checked_include(book: Book, month: Month, old_plan: Plan, usual: Plan) -> Plan? {
   plan = include(book, month, old_plan) catch _ {
     expect not usual.seats.has(book) and not old_plan.seats.has(book)
     return none
@@ -234,8 +227,9 @@ fn best_with(book: Book, merits: Map<List<Book>, model.Merit>, old_plan: Plan) -
 }
 
 fn expect_best_with_each_book(month: Month, old_plan: Plan, merits: Map<List<Book>, model.Merit>) {
+  usual = improve(month, old_plan)
   for book in month.books() {
-    plan = checked_include(book, month, old_plan)
+    plan = checked_include(book, month, old_plan, usual)
     expect plan.map(found => model.merit(month, found.seats, old_plan.seats))
       == best_with(book, merits, old_plan)
   }
@@ -250,42 +244,11 @@ test "no seating with the included book is better, and none is missed" (draw: Dr
 test "no other books would do better beside the included one in a small club" (
   draw: Draw,
   titles: TitleCount,
-  books: FewBooks,
   has_room: Bool,
 ) {
-  month = draw.club(members: 3 * books, titles: titles, books: books, sizes: (3, 3 + Int(has_room)))
+  month = draw.tight_club(titles, books: each(2..=4), has_room: has_room)
   old_plan = old_module.old_plan(month)
-  expect_best_with_each_book(month, old_plan, merits_of_every_set(month, old_plan))
-}
-
-fn merits_of_every_set(month: Month, old_plan: Plan) -> Map<List<Book>, model.Merit> {
-  var merits = Map<List<Book>, model.Merit>()
-  for set in model.book_sets(month) {
-    if chairs.best_merit(month, set, old_plan.seats) is some(best) { merits[set] = best }
-  }
-
-  merits
-}
-
-type ManyTitles = Int where 13 <= it <= 20
-
-test "with many titles and few books, no result is better and no included book is missed" (
-  draw: Draw,
-  titles: ManyTitles,
-  has_third_book: Bool,
-  has_room: Bool,
-  pick: u8,
-) {
-  books = 2 + Int(has_third_book)
-  month = draw.club(members: 3 * books, titles: titles, books: books, sizes: (3, 3 + Int(has_room)))
-  (old_plan, plan) = old_and_new(month)
-  merits = merits_of_every_set(month, old_plan)
-  expect merits.values().max() == model.merit(month, plan.seats, old_plan.seats)
-
-  book = Int(pick) % titles
-  included = checked_include(book, month, old_plan)
-  expect included.map(found => model.merit(month, found.seats, old_plan.seats))
-    == best_with(book, merits, old_plan)
+  expect_best_with_each_book(month, old_plan, chairs.best_merits(month, old_plan.seats))
 }
 
 test "no single change that keeps the included book would improve a large club" (draw: Draw) {
@@ -306,7 +269,7 @@ test "no single change that keeps the included book would improve a large club" 
     }
 
     var rivals = starts.filter_map(merits => best_with(book, merits, old_plan))
-    plan = checked_include(book, month, old_plan) else {
+    plan = checked_include(book, month, old_plan, usual) else {
       expect rivals.is_empty()
       continue
     }
