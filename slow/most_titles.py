@@ -1,5 +1,5 @@
 #!/usr/bin/env python3
-"""Runs the small club with the most titles, with the checks of test/large.py. It takes minutes.
+"""Runs the small club with the most titles, with the checks of test/support. It takes minutes.
 
 Run it in an empty folder, with the built program's path in PROGRAM.
 """
@@ -8,8 +8,7 @@ from pathlib import Path
 
 sys.dont_write_bytecode = True
 sys.path.insert(0, str(Path(__file__).resolve().parent.parent / "test"))
-from large import check, make_ballots
+from support.checks import check
+from support.clubs import Club, make_ballots
 
-path = Path("ballots.csv")
-path.write_text(make_ballots(200, 10_000))
-check(path, books=1, min_size=1, max_size=50, include="Title 9999")
+check(Club(make_ballots(200, 10_000), books=1, min_size=1, max_size=50), include="Title 9999")
