@@ -250,6 +250,8 @@ proof fn has_readers_needed(plan: Plan, book: Book, books: [Book], placed: Size,
 
   placed_is_readers_placed(plan, month)
   others_hold_at_most(plan, book, books, min(month.limits.max_size, month.members.size))
+
+  // Whoever is placed, and isn't in another circle, reads this book.
   prove plan.placed()
     == plan.circle_size(book)
       + plan.seats.count(seat => seat is some(other) and other != book and books.has(other))

@@ -118,8 +118,6 @@ pub proof fn lawful_plan_counts(plan: Plan, month: Month) {
   claim if plan.keeps_rules(month) {
     is_readable(plan, month) and plan.placed() == readers_placed(plan, month)
   }
-
-  placed_is_readers_placed(plan, month)
 }
 
 pub proof fn circle_is_willing(plan: Plan, book: Book, month: Month) {
